@@ -76,3 +76,8 @@ pub proof fn raising_the_cutoff_adds_nothing(pebbles: [Pebble], low: Cutoff, hig
   claim wash(pebbles, high).found <= wash(pebbles, low).found
   claim wash(pebbles, high).false_finds <= wash(pebbles, low).false_finds
 }
+
+pub proof fn same_sides_make_same_heaps(pebbles: [Pebble], a: Cutoff, b: Cutoff) {
+  require every pebble in pebbles { (pebble.score > a) == (pebble.score > b) }
+  claim wash(pebbles, a) == wash(pebbles, b)
+}

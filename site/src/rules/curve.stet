@@ -1,0 +1,111 @@
+// What every cutoff would do to a batch of pebbles, what it would cost, and which is the cheapest.
+import ./axis { Axis }
+import ./score { Cutoff }
+import ./wash { Pebble, Tally, same_sides_make_same_heaps, wash }
+
+pub const max_price = 1000
+
+pub type Price = Int where 0 <= it <= max_price, "Enter a whole number from 0 to 1000."
+pub data Prices { missed: Price, false_find: Price }
+
+pub fn Prices.of_missed(self, tally: Tally) -> Int { @missed * tally.missed }
+pub fn Prices.of_false_finds(self, tally: Tally) -> Int { @false_find * tally.false_finds }
+
+pub fn Prices.total(self, tally: Tally) -> Int {
+  claim result == @missed * tally.missed + @false_find * tally.false_finds
+
+  @of_missed(tally) + @of_false_finds(tally)
+}
+
+// The heaps only change when the gate reaches a score. A stop is such a place, or else the low end
+// of the axis, and its tally holds from there up to the next stop.
+pub data Stop { cutoff: Cutoff, tally: Tally }
+
+pub type Curve {
+  pub readonly pebbles: List<Pebble>,
+  pub readonly axis: Axis,
+  pub readonly stops: List<Stop>,
+}
+  claim every stop in @stops { stop.tally == wash(@pebbles, stop.cutoff) }
+  claim every stop in @stops { @axis.low <= stop.cutoff <= @axis.high }
+  claim every pebble in @pebbles { @axis.low < pebble.score <= @axis.high }
+  claim every i in 1..@stops.size { @stops[i - 1].cutoff < @stops[i].cutoff }
+  claim @stops.size > 0 and @stops[0].cutoff == @axis.low
+  claim every pebble in @pebbles {
+    any stop in @stops { stop.cutoff == pebble.score }
+  }
+
+pub fn Curve.new(take pebbles: List<Pebble>, axis: Axis) -> Curve {
+  require pebbles.all(pebble => axis.low < pebble.score <= axis.high)
+  claim result.pebbles == pebbles and result.axis == axis
+
+  var stops: List<Stop> = [Stop { cutoff: axis.low, tally: wash(pebbles, axis.low) }]
+  sorted = pebbles.sorted_by(it => it.score)
+  for at, pebble in sorted {
+    invariant stops.size > 0
+      and every later in sorted[at..] { stops[stops.size - 1].cutoff <= later.score }
+    invariant every i in 1..stops.size { stops[i - 1].cutoff < stops[i].cutoff }
+
+    if pebble.score == stops[stops.size - 1].cutoff { continue }
+    stops.push(Stop { cutoff: pebble.score, tally: wash(pebbles, pebble.score) })
+  }
+
+  Curve { pebbles, axis, stops }
+}
+
+// The stop whose step of the curve a cutoff is on.
+pub fn Curve.stop_at(self, cutoff: Cutoff) -> Stop {
+  // The curve leaves no cutoff out.
+  claim result.tally == wash(@pebbles, cutoff)
+  claim @stops.has(result)
+
+  var nearest = @stops[0]
+  for at, stop in @stops {
+    invariant @stops.has(nearest) and nearest.cutoff <= max(cutoff, @axis.low)
+    invariant every seen in @stops[..at] { not (nearest.cutoff < seen.cutoff <= cutoff) }
+
+    if nearest.cutoff < stop.cutoff <= cutoff { nearest = stop }
+  }
+
+  // No score lies between the two cutoffs, so they treat each pebble alike.
+  proof same_sides_make_same_heaps(@pebbles, cutoff, nearest.cutoff)
+  nearest
+}
+
+// Of several stops that cost the same, this gives the highest, which leaves the least in the pan.
+pub fn Curve.cheapest(self, prices: Prices) -> Stop {
+  // No cutoff at all costs less, whether it's a stop, between two, or off the end of the axis.
+  claim every cutoff: Cutoff {
+    prices.total(wash(@pebbles, result.cutoff)) <= prices.total(wash(@pebbles, cutoff))
+  }
+
+  claim result.tally == wash(@pebbles, result.cutoff)
+
+  // The gate can be put there, so the advice is never out of reach.
+  claim @axis.low <= result.cutoff <= @axis.high
+
+  var best = @stops[0]
+  for at, stop in @stops {
+    invariant @stops.has(best)
+    invariant every seen in @stops[..at] { prices.total(best.tally) <= prices.total(seen.tally) }
+
+    if prices.total(stop.tally) <= prices.total(best.tally) { best = stop }
+  }
+
+  prove every cutoff: Cutoff {
+    prices.total(best.tally) <= prices.total(@stop_at(cutoff).tally)
+  }
+
+  best
+}
+
+// The nearest higher cutoff that takes something out of the pan.
+pub fn Curve.next_up(self, cutoff: Cutoff) -> Cutoff? {
+  @stops.first_where(stop => stop.cutoff > cutoff)?.cutoff
+}
+
+// The nearest lower stop that puts something into the pan.
+pub fn Curve.next_down(self, cutoff: Cutoff) -> Cutoff? {
+  here = @stop_at(cutoff)
+  @stops.last_where(stop => stop.cutoff < here.cutoff)?.cutoff
+}
