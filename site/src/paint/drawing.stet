@@ -1,0 +1,63 @@
+// Small helpers for drawing on a canvas.
+import browser
+import math { tau }
+
+import ../scene/shapes { Oval, Point }
+
+pub type Pen = CanvasRenderingContext2D
+
+// Wipes a canvas, gives it a pixel for each of the screen's, and returns a pen that measures in CSS
+// pixels.
+pub fn fresh_pen(canvas: HTMLCanvasElement, width: F64, height: F64) -> Pen {
+  ratio = window.device_pixel_ratio
+  canvas.width = (width * ratio).round().to_int_clamped(1, 8192)
+  canvas.height = (height * ratio).round().to_int_clamped(1, 8192)
+  pen = canvas.get_context("2d") else panic("a canvas has a 2D context")
+  pen.scale(F64(canvas.width) / width, F64(canvas.height) / height)
+  pen.line_join = :round
+  pen.line_cap = :round
+  pen
+}
+
+pub fn trace_oval(pen: Pen, oval: Oval) {
+  pen.begin_path()
+  pen.ellipse(oval.x, oval.y, oval.rx, oval.ry, 0, 0, tau)
+}
+
+pub fn trace_path(pen: Pen, points: [Point]) {
+  pen.begin_path()
+  for point in points { pen.line_to(point.x, point.y) }
+}
+
+pub fn fill(pen: Pen, color: Str) {
+  pen.fill_style = color
+  pen.fill()
+}
+
+pub fn stroke(pen: Pen, color: Str, width: F64) {
+  pen.stroke_style = color
+  pen.line_width = width
+  pen.stroke()
+}
+
+pub fn line(pen: Pen, from: Point, to: Point, color: Str, width: F64) {
+  trace_path(pen, [from, to])
+  stroke(pen, color, width)
+}
+
+pub fn gradient(pen: Pen, from: Point, to: Point, colors: [Str]) -> CanvasGradient {
+  blend = pen.create_linear_gradient(from.x, from.y, to.x, to.y)
+  for i, color in colors { blend.add_color_stop(F64(i) / F64(colors.size - 1), color) }
+  blend
+}
+
+pub fn set_font(pen: Pen, size: Int, weight: Int = 400) {
+  pen.font = "{weight} {size}px system-ui, sans-serif"
+}
+
+pub fn write(pen: Pen, text: Str, at: Point, color: Str, align: CanvasTextAlign = :center) {
+  pen.fill_style = color
+  pen.text_align = align
+  pen.text_baseline = :middle
+  pen.fill_text(text, at.x, at.y)
+}

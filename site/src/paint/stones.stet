@@ -1,0 +1,89 @@
+// Pictures of pebbles, which are drawn once and then stamped thousands of times. Gold is round and
+// pyrite is square, so they can be told apart without their colors.
+import browser
+import math { tau }
+import random
+
+import ../scene/shapes { Point }
+import ./drawing { Pen, fill, gradient, stroke, trace_path }
+
+const cell = 48
+const variants = 12
+
+// A pebble's radius in its cell, which leaves room for corners and a shadow.
+const stone_radius = 18.0
+
+pub table Mineral | corners: Int | light: Str | body: Str | dark: Str {
+  gold            | 9            | "#fff3b0"  | "#ffc21f" | "#b86e00"
+  pyrite          | 4            | "#d5d9c8"  | "#969c88" | "#565c52"
+  unknown         | 6            | "#f7ecc0"  | "#cbb46a" | "#7c6a35"
+}
+
+pub type Stones { sheet: HTMLCanvasElement }
+
+pub fn Stones.new() -> Stones {
+  sheet = document.create_element("canvas")
+  sheet.width = cell * variants
+  sheet.height = cell * Mineral.all.size
+  pen = sheet.get_context("2d") else panic("a canvas has a 2D context")
+  pen.line_join = :round
+  var rng = random.new(1849)
+  for mineral in Mineral.all {
+    for variant in 0..variants {
+      pen.set_transform(1, 0, 0, 1, variant * cell + cell / 2, Int(mineral) * cell + cell / 2)
+      carve(pen, mineral, outline(mineral.corners, edit rng))
+    }
+  }
+
+  Stones { sheet }
+}
+
+fn outline(corners: Int, edit rng: random.Rng) -> List<Point> {
+  turn = rng.float() * tau
+  var points = List<Point>()
+  for i in 0..corners {
+    angle = turn + F64(i) * tau / F64(corners)
+    reach = stone_radius
+      * if corners == 4 { 1.08 + 0.08 * rng.float() } else { 0.86 + 0.24 * rng.float() }
+    points.push(Point { x: reach * angle.cos(), y: reach * angle.sin() })
+  }
+
+  points
+}
+
+// The light comes from the top left.
+fn carve(pen: Pen, mineral: Mineral, corners: [Point]) {
+  trace_path(pen, corners.map(it => Point { x: it.x + 1.0, y: it.y + 2.5 }))
+  fill(pen, "rgb(0 0 0 / 0.4)")
+
+  (top_left, bottom_right) = (Point { x: -14.0, y: -16.0 }, Point { x: 12.0, y: 16.0 })
+  trace_path(pen, corners)
+  pen.close_path()
+  pen.fill_style =
+    gradient(pen, top_left, bottom_right, [mineral.light, mineral.body, mineral.dark])
+  pen.fill()
+
+  trace_path(pen, corners.map(it => Point { x: it.x * 0.56 - 2.0, y: it.y * 0.56 - 2.5 }))
+  pen.close_path()
+  pen.fill_style =
+    gradient(pen, top_left, bottom_right, [mineral.light, mineral.body, mineral.body])
+  pen.fill()
+  stroke(pen, "rgb(255 255 255 / 0.25)", 1.0)
+}
+
+// Pebbles with the same `number` have the same shape.
+pub fn Stones.stamp(self, pen: Pen, mineral: Mineral, number: Int, at: Point, radius: F64) {
+  size = F64(cell) * radius / stone_radius
+  (column, row) = (number % variants, Int(mineral))
+  pen.draw_image(
+    @sheet,
+    column * cell,
+    row * cell,
+    cell,
+    cell,
+    at.x - size / 2.0,
+    at.y - size / 2.0,
+    size,
+    size,
+  )
+}
