@@ -53,3 +53,62 @@ main {
 
   canvas { position: absolute; inset: 0; width: 100%; height: 100%; }
 }
+
+.gate-slider {
+  position: absolute;
+  inset: 0;
+  cursor: ew-resize;
+  touch-action: pan-y;
+  user-select: none;
+  outline-offset: -2px;
+}
+
+.pools {
+  display: grid;
+  grid-template-columns: 1fr 1fr;
+  border-bottom: 1px solid var(--border);
+}
+
+.pool {
+  padding: 8px 16px 10px;
+
+  & + & { border-left: 1px solid var(--border); }
+  h2 { color: var(--muted-foreground); font: 600 0.72rem var(--font-sans); letter-spacing: 0.08em; text-transform: uppercase; }
+  h2 b { color: var(--foreground); }
+  dl { display: grid; grid-template-columns: 1fr 1fr; gap: 4px 12px; margin: 4px 0 0; }
+}
+
+.heap {
+  display: flex;
+  align-items: center;
+  gap: 8px;
+
+  /* This is a pebble of the heap's mineral, in the shape that it has in the scene. */
+  &::before { content: ""; flex: none; width: 11px; height: 11px; rotate: 15deg; background: var(--pyrite); }
+  &.gold::before { width: 13px; height: 13px; border-radius: 50%; background: var(--gold); }
+
+  dt { order: 1; color: var(--foreground); font-weight: 600; line-height: 1.15; }
+  small { display: block; color: var(--muted-foreground); font-size: 0.72rem; font-weight: 400; }
+  dd { margin: 0; font-size: 1.6rem; font-weight: 700; font-variant-numeric: tabular-nums; line-height: 1.1; }
+  &.mistake dd, &.mistake dt { color: var(--mistake); }
+}
+
+.toolbar {
+  display: flex;
+  flex-wrap: wrap;
+  align-items: center;
+  justify-content: space-between;
+  gap: 8px 16px;
+  padding: 8px 16px;
+}
+
+.cutoff {
+  display: flex;
+  align-items: center;
+  gap: 4px;
+
+  label { margin-right: 6px; }
+  input { width: 5.5rem; text-align: center; }
+}
+
+.sum { color: var(--muted-foreground); font-variant-numeric: tabular-nums; }

@@ -1,4 +1,8 @@
-import ./views/stage { Stage }
+import widgets/toasts
+
+import ./views/gate { CutoffField }
+import ./views/scene { Scene }
+import ./views/tally { HeapSum, Heaps }
 
 view Page() {
   <main class="dark">
@@ -9,7 +13,12 @@ view Page() {
       </p>
     </header>
     <div class="bench">
-      <section class="stage" aria-label="The sluice"><Stage/></section>
+      <section class="stage" aria-label="The sluice">
+        <Scene/>
+        <Heaps/>
+        <div class="toolbar"><CutoffField/><HeapSum/></div>
+      </section>
     </div>
+    <toasts.ToastList/>
   </main>
 }

@@ -1,10 +1,77 @@
-import test_tabs { css, open_tab }
+import test_tabs { css, wait }
+
+import ./helpers { enter, gate, heaps, open_still, sluice_x }
 
 with test_tabs
 
-test "the page opens on a creek and a pan" {
-  tab = open_tab("/")
-  expect tab.texts(css("h1")) == ["Gold in the Pan"]
-  water = tab.color_at(css("#scene"), 10.0, 370.0)
-  expect water.b > water.r + 30
+test "the page opens on a good detector and a pan that's mostly pyrite" {
+  tab = open_still()
+  expect tab.texts(css(".heap dt")).map(label => label.first_bytes(6))
+    == ["Pyrite", "Missed", "False ", "Gold f"]
+  expect heaps(tab) == "855 5 95 45"
+  expect tab.texts(css(".pool h2 b")) == ["860", "140"]
+  expect tab.texts(css(".sum")) == ["855 + 5 + 95 + 45 = 1,000 pebbles"]
+}
+
+test "the gate follows a drag, even past the end of the sluice, and stays where it's dropped" {
+  tab = open_still()
+  tab.point_at(gate, sluice_x(tab, 0.3), 60.0)
+  expect tab.value("Cutoff") == "50"
+  tab.pointer_down()
+  expect tab.value("Cutoff") == "30"
+  tab.point_at(gate, sluice_x(tab, 1.2), 400.0)
+  expect heaps(tab) == "950 50 0 0"
+  tab.point_at(gate, sluice_x(tab, 0.64), 60.0)
+  tab.pointer_up()
+  tab.point_at(gate, sluice_x(tab, 0.1), 60.0)
+  expect tab.value("Cutoff") == "64"
+
+  wait(100ms)
+  expect tab.color_at(css("#scene"), sluice_x(tab, 0.64), 60.0).b > 220
+  expect tab.color_at(css("#scene"), sluice_x(tab, 0.5), 60.0).b < 80
+}
+
+test "Escape puts a dragged gate back" {
+  tab = open_still()
+  tab.point_at(gate, sluice_x(tab, 0.3), 60.0)
+  tab.pointer_down()
+  tab.press("escape")
+  tab.point_at(gate, sluice_x(tab, 0.2), 60.0)
+  tab.pointer_up()
+  expect tab.value("Cutoff") == "50"
+}
+
+test "a touch that's canceled puts the gate back, and a second finger doesn't take it" {
+  tab = open_still()
+  tab.finger_down(gate, sluice_x(tab, 0.5), 60.0)
+  tab.finger_move(gate, sluice_x(tab, 0.7), 60.0)
+  tab.finger_down(gate, sluice_x(tab, 0.1), 60.0, finger: 2)
+  expect tab.value("Cutoff") == "70"
+  tab.cancel_touch()
+  expect tab.value("Cutoff") == "50"
+}
+
+test "the keys and the buttons step the gate, as far as there are pebbles" {
+  tab = open_still()
+  tab.press_in(gate, "right")
+  tab.click("Raise the cutoff")
+  expect tab.value("Cutoff") == "52"
+  tab.press_in(gate, "left")
+  tab.click("Lower the cutoff")
+  expect heaps(tab) == "855 5 95 45"
+  tab.press_in(gate, "home")
+  expect heaps(tab) == "0 0 950 50" and tab.is_disabled("Lower the cutoff")
+  tab.press_in(gate, "end")
+  expect heaps(tab) == "950 50 0 0" and tab.is_disabled("Raise the cutoff")
+}
+
+test "a typed cutoff is kept on the scale, and one that isn't a number is turned down" {
+  tab = open_still()
+  enter(tab, "Cutoff", "50.5")
+  expect tab.value("Cutoff") == "50.5" and heaps(tab) == "855 5 95 45"
+  enter(tab, "Cutoff", "lots")
+  expect tab.value("Cutoff") == "50.5"
+  expect tab.is_visible("The cutoff has to be a number, so the gate hasn’t moved.")
+  enter(tab, "Cutoff", "250")
+  expect tab.value("Cutoff") == "100"
 }

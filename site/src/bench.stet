@@ -2,6 +2,7 @@
 // is derived from these.
 import ./rules/creek { Creek, middle, scale }
 import ./rules/curve { Curve }
+import ./rules/score { Cutoff }
 import ./rules/wash { wash }
 
 pub var creek = Creek { nuggets: 50, skill: 90 }
@@ -9,3 +10,8 @@ pub var cutoff = middle
 
 pub live curve = Curve(@creek.scoop(), scale)
 pub live tally = wash(@curve.pebbles, @cutoff)
+
+pub fn move_gate(to: Cutoff) { @cutoff = @curve.axis.clamp(to) }
+
+pub fn raise_gate() { move_gate(@curve.next_up(@cutoff) else return) }
+pub fn lower_gate() { move_gate(@curve.next_down(@cutoff) else return) }

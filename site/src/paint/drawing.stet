@@ -61,3 +61,23 @@ pub fn write(pen: Pen, text: Str, at: Point, color: Str, align: CanvasTextAlign 
   pen.text_baseline = :middle
   pen.fill_text(text, at.x, at.y)
 }
+
+// Writes on a colored pill, which is kept between two x's. Returns the pill's left and right ends.
+pub fn tag(pen: Pen, text: Str, at: Point, color: Str, between: (F64, F64)) -> ignorable (
+  F64,
+  F64,
+) {
+  half = pen.measure_text(text).width / 2.0 + 9.0
+  x = max(between.0 + half + 2.0, min(at.x, between.1 - half - 2.0))
+  pen.begin_path()
+  pen.round_rect(x - half, at.y - 11.0, half * 2.0, 22.0, 11.0)
+  fill(pen, color)
+  write(pen, text, Point { x, y: at.y + 0.5 }, "#13100a")
+  (x - half, x + half)
+}
+
+// Labels that are spread evenly over a width stay apart if only every so many are written.
+pub fn label_stride(pen: Pen, labels: [Text], width: F64) -> Int {
+  widest = labels.map(label => pen.measure_text(label).width).max() else 0.0
+  ((widest + 16.0) * F64(labels.size - 1) / width).ceil().to_int_clamped(1, 100)
+}

@@ -1,0 +1,25 @@
+// What the page tests share.
+import test_tabs { BrowserTab, css, open_blank_tab }
+
+pub const gate = css(".scene .gate-slider")
+
+// With reduced motion, the scene shows each change at once, and draws nothing in between.
+pub fn open_still() -> BrowserTab {
+  tab = open_blank_tab()
+  tab.set_reduced_motion(true)
+  tab.visit("/")
+  tab
+}
+
+// The four heaps from left to right: pyrite let go, missed nuggets, false finds and gold found.
+pub fn heaps(tab: BrowserTab) -> Text { tab.texts(css(".heap dd")).join(" ") }
+
+pub fn enter(tab: BrowserTab, field: Str, text: Str) {
+  tab.type(field, text)
+  tab.press("enter")
+}
+
+// Where a fraction of the scale is along the sluice.
+pub fn sluice_x(tab: BrowserTab, fraction: F64) -> F64 {
+  tab.bounding_box(gate).width * (0.06 + 0.88 * fraction)
+}
