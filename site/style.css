@@ -1,13 +1,18 @@
 @import "stet/look";
 
-@palette { color: #f5b921; gray: warm }
+@palette { color: #f5b921; gray: neutral }
 
 :root {
   color-scheme: dark;
   --font-heading: "Iowan Old Style", "Palatino Linotype", Palatino, Georgia, "Liberation Serif", serif;
+  --font-sans: -apple-system, "Segoe UI", Roboto, Helvetica, Arial, sans-serif;
   --background: #0d1715;
   --card: #152220;
   --border: #2a3b37;
+  --secondary: #263835;
+  --muted: #1d2d2a;
+  --accent: #2d423e;
+  --popover: #1a2926;
   --foreground: #f1ecdd;
   --muted-foreground: #a9b5ab;
   --gold: #ffc83d;
@@ -15,6 +20,8 @@
   --mistake: #ff8f78;
   --cheapest: #7fe3bd;
 }
+
+p { margin: 0; }
 
 main {
   max-width: 1480px;

@@ -2,7 +2,7 @@ import widgets/toasts
 
 import ./views/gate { CutoffField }
 import ./views/scene { Scene }
-import ./views/tally { HeapSum, Heaps }
+import ./views/tally { HeapSum, Heaps, SeparateButton }
 
 view Page() {
   <main class="dark">
@@ -16,7 +16,7 @@ view Page() {
       <section class="stage" aria-label="The sluice">
         <Scene/>
         <Heaps/>
-        <div class="toolbar"><CutoffField/><HeapSum/></div>
+        <div class="toolbar"><CutoffField/><HeapSum/><SeparateButton/></div>
       </section>
     </div>
     <toasts.ToastList/>

@@ -75,3 +75,13 @@ test "a typed cutoff is kept on the scale, and one that isn't a number is turned
   enter(tab, "Cutoff", "250")
   expect tab.value("Cutoff") == "100"
 }
+
+test "mixing the heaps hides what's in them, and separating them shows it again" {
+  tab = open_still()
+  tab.click("Mix and hide")
+  expect heaps(tab) == "? ? ? ?"
+  expect tab.texts(css(".sum")) == ["? + ? + ? + ? = 1,000 pebbles"]
+  expect tab.texts(css(".pool h2 b")) == ["860", "140"]
+  tab.click("Separate the heaps")
+  expect heaps(tab) == "855 5 95 45"
+}

@@ -8,6 +8,9 @@ import ./rules/wash { wash }
 pub var creek = Creek { nuggets: 50, skill: 90 }
 pub var cutoff = middle
 
+// While the heaps are mixed, the page keeps back which pebbles are gold, so that a class can guess.
+pub var is_separated = true
+
 pub live curve = Curve(@creek.scoop(), scale)
 pub live tally = wash(@curve.pebbles, @cutoff)
 
@@ -15,3 +18,5 @@ pub fn move_gate(to: Cutoff) { @cutoff = @curve.axis.clamp(to) }
 
 pub fn raise_gate() { move_gate(@curve.next_up(@cutoff) else return) }
 pub fn lower_gate() { move_gate(@curve.next_down(@cutoff) else return) }
+
+pub fn set_separated(is_on: Bool) { @is_separated = is_on }

@@ -4,6 +4,8 @@ import math { tau }
 
 import ../scene/shapes { Oval, Point }
 
+const font_family = `-apple-system, "Segoe UI", Roboto, Helvetica, Arial, sans-serif`
+
 pub type Pen = CanvasRenderingContext2D
 
 // Wipes a canvas, gives it a pixel for each of the screen's, and returns a pen that measures in CSS
@@ -52,7 +54,7 @@ pub fn gradient(pen: Pen, from: Point, to: Point, colors: [Str]) -> CanvasGradie
 }
 
 pub fn set_font(pen: Pen, size: Int, weight: Int = 400) {
-  pen.font = "{weight} {size}px system-ui, sans-serif"
+  pen.font = "{weight} {size}px {font_family}"
 }
 
 pub fn write(pen: Pen, text: Str, at: Point, color: Str, align: CanvasTextAlign = :center) {

@@ -2,37 +2,69 @@
 import browser
 
 import ../scene/layout { Layout }
-import ../scene/piles { Pile }
-import ../scene/plan { Plan }
+import ../scene/motion { Drift, Motion }
 import ../scene/shapes { Point }
-import ./drawing { Pen, set_font, stroke, tag, trace_oval }
+import ./drawing { Pen, fill, set_font, stroke, tag, trace_oval }
 import ./stones { Stones }
 
 const mistake_color = "#ff8f78"
 
-pub fn paint(pen: Pen, stones: Stones, plan: Plan) {
-  for pile in plan.piles {
-    for i, spot in pile.spots {
-      stones.stamp(pen, if pile.heap.is_gold { :gold } else { :pyrite }, i, spot.at, spot.radius)
+pub fn paint(pen: Pen, stones: Stones, layout: Layout, motion: Motion) {
+  for drift in motion.drifts {
+    for i, grain in drift.grains {
+      if grain.trip < 0.0 { continue }
+      stones.stamp(pen, drift.heap.is_gold, motion.truth, i, grain.at, grain.radius)
     }
+
+    // Until the truth is out, the pyrite has to glitter as well as the gold does.
+    if drift.heap.is_gold or motion.truth == 0.0 { glitter(pen, drift, motion.clock) }
   }
 
-  for pile in plan.piles {
-    if pile.heap.is_mistake() and not pile.spots.is_empty() { mark(pen, pile, plan.layout) }
+  pen.global_alpha = motion.truth.powi(4)
+  for drift in motion.drifts {
+    if drift.heap.is_mistake() and not drift.grains.is_empty() { mark(pen, drift, layout) }
   }
+
+  pen.global_alpha = 1
 }
 
-fn mark(pen: Pen, pile: Pile, layout: Layout) {
-  ring = pile.outline
+// Each pebble catches the light for a moment, once in every few seconds.
+fn glitter(pen: Pen, drift: Drift, clock: F64) {
+  period = 3.0 + F64(drift.grains.size) / 25.0
+  pen.begin_path()
+  for i, grain in drift.grains {
+    age = (clock + (F64(i) * 0.7549).floor_mod(1.0) * period).floor_mod(period)
+    if age > 0.6 or grain.trip < 1.0 { continue }
+    size = (grain.radius + 3.0) * (1.0 - (age / 0.3 - 1.0).abs())
+    trace_star(
+      pen,
+      Point { x: grain.at.x - grain.radius * 0.3, y: grain.at.y - grain.radius * 0.4 },
+      size,
+    )
+  }
+
+  fill(pen, "#fffbe6")
+}
+
+fn trace_star(pen: Pen, at: Point, size: F64) {
+  pen.move_to(at.x, at.y - size)
+  pen.quadratic_curve_to(at.x, at.y, at.x + size, at.y)
+  pen.quadratic_curve_to(at.x, at.y, at.x, at.y + size)
+  pen.quadratic_curve_to(at.x, at.y, at.x - size, at.y)
+  pen.quadratic_curve_to(at.x, at.y, at.x, at.y - size)
+}
+
+fn mark(pen: Pen, drift: Drift, layout: Layout) {
+  ring = drift.outline
   trace_oval(pen, ring)
   pen.set_line_dash([5.0, 5.0])
   stroke(pen, mistake_color, 1.5)
   pen.set_line_dash([0.0; 0])
 
-  (count, middle) = (pile.spots.size, layout.width / 2.0)
+  (count, middle) = (drift.grains.size, layout.width / 2.0)
   at = Point { x: ring.x, y: max(ring.y - ring.ry - 13.0, layout.bottom() + 14.0) }
   set_font(pen, 12, 700)
-  if pile.heap.is_in_pan {
+  if drift.heap.is_in_pan {
     tag(
       pen,
       count.with_noun("false find", "false finds"),

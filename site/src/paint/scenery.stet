@@ -5,12 +5,14 @@ import random
 
 import ../scene/layout { Layout, board_height }
 import ../scene/shapes { Oval, Point }
-import ./drawing { Pen, fill, gradient, line, stroke, trace_oval }
+import ./drawing { Pen, fill, gradient, line, stroke, trace_oval, trace_path }
 
 pub fn paint(pen: Pen, layout: Layout) {
   bank(pen, layout)
   creek(pen, layout)
   pan(pen, layout.pool(true))
+  chute(pen, layout, false)
+  chute(pen, layout, true)
   sluice(pen, layout)
 }
 
@@ -35,7 +37,7 @@ fn bank(pen: Pen, layout: Layout) {
   }
 }
 
-pub fn trace_creek(pen: Pen, layout: Layout) {
+fn trace_creek(pen: Pen, layout: Layout) {
   (w, top, bottom) = (layout.width, layout.floor(), layout.height + 20.0)
   halfway = (top + bottom) / 2.0
   pen.begin_path()
@@ -123,5 +125,21 @@ fn grain(pen: Pen, layout: Layout, top: F64, bottom: F64) {
       if rng.chance(0.4) { "rgb(255 210 150 / 0.04)" } else { "rgb(0 0 0 / 0.1)" },
       1.0,
     )
+  }
+}
+
+fn chute(pen: Pen, layout: Layout, is_pan: Bool) {
+  (top, lip) = (layout.spout(is_pan), layout.lip(is_pan))
+  for (color, share, drop) in [
+    ("rgb(0 0 0 / 0.35)", 1.0, 5.0), ("#8a6135", 1.0, 0.0), ("#2c8088", 0.64, 0.0),
+  ] {
+    half = layout.chute_width() * share / 2.0
+    trace_path(pen, [
+      Point { ..top, x: top.x - half },
+      Point { ..top, x: top.x + half },
+      Point { x: lip.x + half, y: lip.y + drop },
+      Point { x: lip.x - half, y: lip.y + drop },
+    ])
+    fill(pen, color)
   }
 }

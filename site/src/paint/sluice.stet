@@ -3,26 +3,27 @@ import browser
 
 import ../rules/score
 import ../scene/layout { Layout }
+import ../scene/lineup { Lineup }
+import ../scene/motion { Motion }
 import ../scene/plan { Plan }
 import ../scene/shapes { Point }
 import ./drawing { Pen, gradient, label_stride, line, set_font, tag, write }
 import ./stones { Stones }
 
-pub fn paint(pen: Pen, stones: Stones, plan: Plan, gate_x: F64) {
-  glow(pen, plan.layout, gate_x)
-  scale(pen, plan, gate_x)
+pub fn paint(pen: Pen, stones: Stones, plan: Plan, motion: Motion) {
+  glow(pen, plan.layout, motion.gate_x)
+  scale(pen, plan, motion.gate_x)
+  pebbles(pen, stones, plan.lineup, motion)
+  gate(pen, plan.layout, motion.gate_x)
+  handle(pen, plan.layout, motion.gate_x, score.text(plan.cutoff))
+}
 
-  // The gold is drawn last, so that a deep stack of pyrite can't bury it.
-  for is_gold in [false, true] {
-    for i, marker in plan.lineup.markers {
-      if marker.pebble.is_gold != is_gold { continue }
-      at = Point { ..marker.at, x: plan.lineup.parted(marker.at.x, gate_x) }
-      stones.stamp(pen, if is_gold { :gold } else { :pyrite }, i, at, plan.lineup.radius)
-    }
+// Each stack is drawn from the top down, so that the gold at the bottom isn't buried.
+fn pebbles(pen: Pen, stones: Stones, lineup: Lineup, motion: Motion) {
+  for i, marker in reverse lineup.markers {
+    at = Point { ..marker.at, x: lineup.parted(marker.at.x, motion.gate_x) }
+    stones.stamp(pen, marker.pebble.is_gold, motion.truth, i, at, lineup.radius)
   }
-
-  gate(pen, plan.layout, gate_x)
-  handle(pen, plan.layout, gate_x, score.text(plan.cutoff))
 }
 
 // Each side of the gate is tinted like the place that it leads to.

@@ -13,10 +13,10 @@ const variants = 12
 // A pebble's radius in its cell, which leaves room for corners and a shadow.
 const stone_radius = 18.0
 
-pub table Mineral | corners: Int | light: Str | body: Str | dark: Str {
-  gold            | 9            | "#fff3b0"  | "#ffc21f" | "#b86e00"
-  pyrite          | 4            | "#d5d9c8"  | "#969c88" | "#565c52"
-  unknown         | 6            | "#f7ecc0"  | "#cbb46a" | "#7c6a35"
+table Mineral | corners: Int | light: Str | body: Str | dark: Str {
+  gold        | 9            | "#fff3b0"  | "#ffc21f" | "#b86e00"
+  pyrite      | 4            | "#e0dfc2"  | "#9c9d80" | "#585c4b"
+  unknown     | 6            | "#f7ecc0"  | "#cbb46a" | "#7c6a35"
 }
 
 pub type Stones { sheet: HTMLCanvasElement }
@@ -71,19 +71,29 @@ fn carve(pen: Pen, mineral: Mineral, corners: [Point]) {
   stroke(pen, "rgb(255 255 255 / 0.25)", 1.0)
 }
 
-// Pebbles with the same `number` have the same shape.
-pub fn Stones.stamp(self, pen: Pen, mineral: Mineral, number: Int, at: Point, radius: F64) {
+// `truth` fades a pebble from the look that they all share, at 0, to its own, at 1. Pebbles with
+// the same `number` have the same shape.
+pub fn Stones.stamp(
+  self,
+  pen: Pen,
+  is_gold: Bool,
+  truth: F64,
+  number: Int,
+  at: Point,
+  radius: F64,
+) {
+  if truth < 1.0 {
+    @copy_cell(pen, :unknown, number, at, radius * (1.0 - truth * truth))
+  }
+
+  if truth > 0.0 {
+    @copy_cell(pen, if is_gold { :gold } else { :pyrite }, number, at, radius * truth.sqrt())
+  }
+}
+
+fn Stones.copy_cell(self, pen: Pen, mineral: Mineral, number: Int, at: Point, radius: F64) {
   size = F64(cell) * radius / stone_radius
-  (column, row) = (number % variants, Int(mineral))
-  pen.draw_image(
-    @sheet,
-    column * cell,
-    row * cell,
-    cell,
-    cell,
-    at.x - size / 2.0,
-    at.y - size / 2.0,
-    size,
-    size,
-  )
+  (left, top) = (number % variants * cell, Int(mineral) * cell)
+  (x, y) = (at.x - size / 2.0, at.y - size / 2.0)
+  pen.draw_image(@sheet, left, top, cell, cell, x, y, size, size)
 }

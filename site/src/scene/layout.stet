@@ -1,5 +1,7 @@
 // Where the fixed parts of the scene stand. The sluice runs across the top, with the creek below
 // its left end and the pan below its right.
+import math { pi }
+
 import ./shapes { Oval, Point, mix }
 
 pub const board_height = 24.0
@@ -35,5 +37,12 @@ pub fn Layout.bed(self, is_pan: Bool) -> Oval {
 
 // Where pebbles leave the sluice.
 pub fn Layout.spout(self, is_pan: Bool) -> Point {
-  Point { x: @x_at(if is_pan { 1.025 } else { -0.025 }), y: @floor() - 5.0 }
+  Point { x: @x_at(if is_pan { 1.025 } else { -0.025 }), y: @floor() - 2.0 }
 }
+
+// Where the chute from a spout ends, just over the edge of its pool.
+pub fn Layout.lip(self, is_pan: Bool) -> Point {
+  @pool(is_pan).scaled(0.97).edge(if is_pan { -0.8 } else { pi + 0.8 })
+}
+
+pub fn Layout.chute_width(self) -> F64 { max(@width * 0.026, 13.0) }

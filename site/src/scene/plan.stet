@@ -5,6 +5,13 @@ import ./layout { Layout }
 import ./lineup { Lineup }
 import ./piles { Pile }
 
-pub data Plan { layout: Layout, axis: Axis, cutoff: Cutoff, lineup: Lineup, piles: List<Pile> }
+pub data Plan {
+  layout: Layout,
+  axis: Axis,
+  cutoff: Cutoff,
+  lineup: Lineup,
+  piles: List<Pile>,
+  is_separated: Bool,
+}
 
 pub fn Plan.x_of(self, value: Cutoff) -> F64 { @layout.x_at(@axis.fraction(value)) }

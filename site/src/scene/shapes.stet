@@ -28,3 +28,12 @@ pub fn Oval.has(self, point: Point) -> Bool {
 pub fn Oval.surrounds(self, inner: Oval) -> Bool {
   List.filled_by(24, i => inner.edge(F64(i) * tau / 24.0)).all(point => @has(point))
 }
+
+pub fn Oval.toward(self, to: Oval, share: F64) -> Oval {
+  Oval {
+    x: mix(@x, to.x, share),
+    y: mix(@y, to.y, share),
+    rx: mix(@rx, to.rx, share),
+    ry: mix(@ry, to.ry, share),
+  }
+}

@@ -2,19 +2,20 @@
 import browser
 
 import ../bench
-import ../paint/drawing { fresh_pen }
-import ../paint/heaps
-import ../paint/scenery
-import ../paint/sluice
-import ../paint/stones { Stones }
+import ../paint/painter { Painter }
 import ../scene/layout { Layout }
 import ../scene/lineup { Lineup }
+import ../scene/motion { Motion }
 import ../scene/piles { arrange }
 import ../scene/plan { Plan }
 import ./gate { GateSlider }
 
 var layout = Layout { width: 860.0, height: 430.0 }
 
+// The first wash lands mixed, and then separates.
+var is_first_wash = not prefers_stillness()
+
+live is_separated = bench.is_separated and not @is_first_wash
 live lineup = Lineup(bench.curve.pebbles, bench.curve.axis, @layout)
 
 live plan = Plan {
@@ -22,7 +23,8 @@ live plan = Plan {
   axis: bench.curve.axis,
   cutoff: bench.cutoff,
   lineup: @lineup,
-  piles: arrange(@lineup, bench.cutoff, @layout, true),
+  piles: arrange(@lineup, bench.cutoff, @layout, @is_separated),
+  is_separated: @is_separated,
 }
 
 fn measure(canvas: HTMLCanvasElement) {
@@ -30,16 +32,33 @@ fn measure(canvas: HTMLCanvasElement) {
   @layout = Layout { width: max(width, 200.0), height: max(height, 200.0) }
 }
 
-fn show(canvas: HTMLCanvasElement) {
+fn prefers_stillness() -> Bool { Window.matches_media("(prefers-reduced-motion: reduce)") }
+
+task finish_first_wash {
+  await sleep(1500ms)
+  @is_first_wash = false
+}
+
+fn animate(canvas: HTMLCanvasElement) {
+  measure(canvas)
   ResizeObserver(_ => measure(canvas)).observe(canvas)
-  stones = Stones()
+  var painter = Painter(canvas, @layout), motion = Motion.unwashed(@plan)
+  var last_frame = await Window.next_frame()
   loop {
-    shown = @plan
-    pen = fresh_pen(canvas, shown.layout.width, shown.layout.height)
-    scenery.paint(pen, shown.layout)
-    sluice.paint(pen, stones, shown, shown.x_of(shown.cutoff))
-    heaps.paint(pen, stones, shown)
-    await until @plan != shown
+    if not painter.suits(@layout) { painter = Painter(canvas, @layout) }
+    if prefers_stillness() {
+      shown = @plan
+      motion = Motion.at_rest(shown)
+      painter.paint(shown, motion)
+      await until @plan != shown
+    } else {
+      painter.paint(@plan, motion)
+      now = await Window.next_frame()
+
+      // A hidden tab gets no frames, so a long gap counts as a short one.
+      motion.advance(@plan, min(now - last_frame, 100.0) / 1000.0)
+      last_frame = now
+    }
   }
 }
 
@@ -49,7 +68,7 @@ pub view Scene() {
       id="scene"
       role="img"
       aria-label="A sluice that washes {bench.tally.pan()} pebbles into a pan, and {bench.tally.downstream()} downstream"
-      on.mount={await show(element)}
+      on.mount={await animate(element)}
     ></canvas>
     <GateSlider
       label="Gate"

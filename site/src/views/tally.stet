@@ -1,6 +1,12 @@
 // The four heaps in figures, each under its place in the scene.
+import icons { Icon }
+
 import ../bench
 import ../rules/wash { Heap }
+
+fn count_of(heap: Heap) -> Text {
+  if bench.is_separated { bench.tally.of(heap).with_commas() } else { "?" }
+}
 
 pub view Heaps() {
   <div class="pools">
@@ -16,7 +22,7 @@ view Pool(title: Str, size: Int, is_pan: Bool) {
       for heap in Heap.all if heap.is_in_pan == is_pan {
         <div class="heap" class.mistake={heap.is_mistake()} class.gold={heap.is_gold}>
           <dt>{heap.label} <small>{heap.term}</small></dt>
-          <dd>{bench.tally.of(heap).with_commas()}</dd>
+          <dd>{count_of(heap)}</dd>
         </div>
       }
     </dl>
@@ -24,9 +30,22 @@ view Pool(title: Str, size: Int, is_pan: Bool) {
 }
 
 pub view HeapSum() {
-  live parts = Heap.all.map(heap => bench.tally.of(heap).with_commas())
+  live parts = Heap.all.map(heap => count_of(heap))
 
   <p class="sum">
     "{@parts.join(" + ")} = {bench.curve.pebbles.size.with_noun("pebble", "pebbles")}"
   </p>
+}
+
+pub view SeparateButton() {
+  <button
+    class.primary={not bench.is_separated}
+    on.click={bench.set_separated(not bench.is_separated)}
+  >
+    if bench.is_separated {
+      <Icon name={icons.eye_off}/>"Mix and hide"
+    } else {
+      <Icon name={icons.sparkles}/>"Separate the heaps"
+    }
+  </button>
 }

@@ -1,0 +1,97 @@
+// The scene on its way to a plan. A pebble that joins a heap is washed there from its place in the
+// sluice, and everything else glides. Nothing here decides where a pebble belongs.
+import ../rules/wash { Heap }
+import ./piles { Pile, Spot }
+import ./plan { Plan }
+import ./shapes { Oval, Point, mix }
+
+const trip_seconds = 0.8
+
+// A crowd of pebbles sets off over this long, so that it pours and doesn't move as a block.
+const pour_seconds = 0.6
+
+// `trip` is below 0 while a pebble waits to set off, and reaches 1 when it has landed.
+pub data Grain { at: Point, radius: F64, trip: F64 }
+pub data Drift { heap: Heap, outline: Oval, grains: List<Grain> }
+
+// `truth` goes from 0, where all pebbles look alike, to 1, where each shows what it is.
+pub data Motion { drifts: List<Drift>, gate_x: F64, truth: F64, clock: F64 = 0.0 }
+
+pub fn Motion.at_rest(plan: Plan) -> Motion {
+  drifts = plan.piles.map(pile => {
+    grains = pile.spots.map(spot => Grain { at: spot.at, radius: spot.radius, trip: 1.0 })
+    Drift { heap: pile.heap, outline: pile.outline, grains }
+  })
+
+  Motion {
+    drifts,
+    gate_x: plan.x_of(plan.cutoff),
+    truth: if plan.is_separated { 1.0 } else { 0.0 },
+  }
+}
+
+pub fn Motion.unwashed(plan: Plan) -> Motion {
+  var motion = Motion.at_rest(plan)
+  for edit drift in motion.drifts { drift.grains.clear() }
+  motion
+}
+
+pub fn Motion.advance(edit self, plan: Plan, seconds: F64) {
+  @clock += seconds
+  @truth = (@truth + seconds * if plan.is_separated { 2.0 } else { -2.0 }).clamp(0.0, 1.0)
+
+  // The gate has to arrive exactly, since the side that a pebble is drawn on depends on it.
+  goal = plan.x_of(plan.cutoff)
+  @gate_x = if @gate_x.is_near(goal, 0.5) { goal } else { mix(@gate_x, goal, ease(seconds, 22.0)) }
+
+  for i, pile in plan.piles { @drifts[i].advance(pile, plan, seconds) }
+}
+
+// The share of a remaining distance to cover in a frame, which is right at any frame rate.
+fn ease(seconds: F64, rate: F64) -> F64 { 1.0 - (-rate * seconds).exp() }
+
+fn Drift.advance(edit self, pile: Pile, plan: Plan, seconds: F64) {
+  @match_size(pile, plan.lineup.radius)
+  share = ease(seconds, 6.0)
+  @outline = @outline.toward(pile.outline, share)
+  route = (plan.layout.spout(@heap.is_in_pan), plan.layout.lip(@heap.is_in_pan))
+  for i, spot in pile.spots {
+    edit grain = @grains[i]
+    if grain.trip < 1.0 {
+      grain = washed(spot, route, plan.lineup.radius, min(grain.trip + seconds / trip_seconds, 1.0))
+    } else {
+      grain.at = grain.at.toward(spot.at, share)
+      grain.radius = mix(grain.radius, spot.radius, share)
+    }
+  }
+}
+
+fn Drift.match_size(edit self, pile: Pile, radius: F64) {
+  @grains.truncate(min(@grains.size, pile.spots.size))
+  arrivals = pile.spots[@grains.size..]
+  for i, spot in arrivals {
+    // A little scatter keeps a stack from sliding off in one piece.
+    scatter = (F64(i) * 0.618).floor_mod(1.0)
+    delay = pour_seconds * mix(F64(i) / F64(max(arrivals.size, 20)), scatter, 0.3)
+    @grains.push(Grain { at: spot.source, radius, trip: -delay / trip_seconds })
+  }
+}
+
+// A pebble runs along the sluice, drops down the chute, and skids to its spot.
+fn washed(spot: Spot, route: (Point, Point), radius: F64, trip: F64) -> Grain {
+  (spout, lip) = route
+  if trip < 0.45 {
+    share = max(trip, 0.0) / 0.45
+    at = Point {
+      x: mix(spot.source.x, spout.x, share * share),
+      y: mix(spot.source.y, spout.y, share),
+    }
+
+    Grain { at, radius, trip }
+  } else if trip < 0.6 {
+    Grain { at: spout.toward(lip, (trip - 0.45) / 0.15), radius, trip }
+  } else {
+    share = 1.0 - ((1.0 - trip) / 0.4).powi(2)
+    Grain { at: lip.toward(spot.at, share), radius: mix(radius, spot.radius, share), trip }
+  }
+}
