@@ -119,3 +119,60 @@ main {
 }
 
 .sum { color: var(--muted-foreground); font-variant-numeric: tabular-nums; }
+
+/* The verdict keeps its height, so that the gate doesn't shift under the pointer as it's dragged. */
+.verdict {
+  display: grid;
+  grid-template-columns: 1fr auto;
+  align-items: center;
+  gap: 8px 24px;
+  min-height: 84px;
+  padding: 8px 16px;
+
+  p { font: 600 1.35rem / 1.2 var(--font-heading); text-wrap: balance; }
+}
+
+.rates {
+  display: grid;
+  grid-template-columns: repeat(3, 7rem);
+  gap: 16px;
+  margin: 0;
+
+  > div { display: flex; flex-direction: column-reverse; gap: 3px; }
+  dt { color: var(--foreground); font-size: 0.8rem; line-height: 1.15; }
+  small { display: block; color: var(--muted-foreground); font-size: 0.72rem; }
+  dd { margin: 0; font-size: 1.2rem; font-weight: 700; line-height: 1.2; }
+  .bar { display: block; height: 4px; border-radius: 2px; background: var(--accent); }
+  .bar span { display: block; height: 100%; border-radius: 2px; background: currentColor; transition: width 0.2s; }
+  .rate-precision dd { color: var(--gold); }
+}
+
+.panels {
+  display: grid;
+  gap: 12px;
+}
+
+.panel {
+  display: grid;
+  align-content: start;
+  gap: 10px;
+  padding: 12px 16px;
+  border: 1px solid var(--border);
+  border-radius: 14px;
+  background: var(--card);
+
+  .segmented { display: flex; width: 100%; }
+  .segmented button { flex: 1; }
+}
+
+.dial {
+  display: grid;
+  grid-template-columns: 1fr auto;
+  align-items: center;
+  gap: 2px 8px;
+
+  label { font-weight: 600; }
+  output { color: var(--gold); font-weight: 700; font-variant-numeric: tabular-nums; }
+  small { color: var(--muted-foreground); font-weight: 400; }
+  [type="range"] { grid-column: 1 / -1; width: 100%; }
+}

@@ -1,5 +1,7 @@
 import widgets/toasts
 
+import ./views/creek_panel { CreekPanel }
+import ./views/verdict { Verdict }
 import ./views/gate { CutoffField }
 import ./views/scene { Scene }
 import ./views/tally { HeapSum, Heaps, SeparateButton }
@@ -14,10 +16,14 @@ view Page() {
     </header>
     <div class="bench">
       <section class="stage" aria-label="The sluice">
+        <Verdict/>
         <Scene/>
         <Heaps/>
         <div class="toolbar"><CutoffField/><HeapSum/><SeparateButton/></div>
       </section>
+      <div class="panels">
+        <section class="panel" aria-label="Pebbles"><CreekPanel/></section>
+      </div>
     </div>
     <toasts.ToastList/>
   </main>

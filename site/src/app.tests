@@ -1,6 +1,6 @@
 import test_tabs { css, wait }
 
-import ./helpers { enter, gate, heaps, open_still, sluice_x }
+import ./helpers { enter, gate, heaps, open_still, rates, sluice_x, verdict }
 
 with test_tabs
 
@@ -11,6 +11,8 @@ test "the page opens on a good detector and a pan that's mostly pyrite" {
   expect heaps(tab) == "855 5 95 45"
   expect tab.texts(css(".pool h2 b")) == ["860", "140"]
   expect tab.texts(css(".sum")) == ["855 + 5 + 95 + 45 = 1,000 pebbles"]
+  expect rates(tab) == "90% 90% 32%"
+  expect verdict(tab) == "95 of the 140 pebbles in the pan are fool’s gold."
 }
 
 test "the gate follows a drag, even past the end of the sluice, and stays where it's dropped" {
@@ -79,9 +81,36 @@ test "a typed cutoff is kept on the scale, and one that isn't a number is turned
 test "mixing the heaps hides what's in them, and separating them shows it again" {
   tab = open_still()
   tab.click("Mix and hide")
-  expect heaps(tab) == "? ? ? ?"
+  expect heaps(tab) == "? ? ? ?" and rates(tab) == "? ? ?"
+  expect verdict(tab) == "140 pebbles glitter in the pan. How many are really gold?"
   expect tab.texts(css(".sum")) == ["? + ? + ? + ? = 1,000 pebbles"]
   expect tab.texts(css(".pool h2 b")) == ["860", "140"]
   tab.click("Separate the heaps")
+  expect heaps(tab) == "855 5 95 45"
+}
+
+test "rarer gold spoils the pan, though the detector's rates don't change" {
+  tab = open_still()
+  tab.type("Gold in the creek", "13")
+  expect tab.is_visible("500 in 1,000")
+  expect heaps(tab) == "450 50 50 450" and rates(tab) == "90% 90% 90%"
+  tab.type("Gold in the creek", "3")
+  expect heaps(tab) == "891 1 99 9" and rates(tab) == "90% 90% 8%"
+}
+
+test "a more skillful detector makes fewer mistakes of both kinds" {
+  tab = open_still()
+  tab.type("Detector’s skill", "98")
+  expect heaps(tab) == "931 1 19 49"
+  expect verdict(tab) == "49 of the 68 pebbles in the pan are real gold."
+}
+
+test "each random scoop is new, and the textbook one comes back" {
+  tab = open_still()
+  tab.click("Random scoop")
+  first = heaps(tab)
+  tab.click("Random scoop")
+  expect first != "855 5 95 45" and heaps(tab) != first
+  tab.click("Textbook scoop")
   expect heaps(tab) == "855 5 95 45"
 }

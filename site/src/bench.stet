@@ -14,6 +14,8 @@ pub var is_separated = true
 pub live curve = Curve(@creek.scoop(), scale)
 pub live tally = wash(@curve.pebbles, @cutoff)
 
+pub fn set_creek(to: Creek) { @creek = to }
+
 pub fn move_gate(to: Cutoff) { @cutoff = @curve.axis.clamp(to) }
 
 pub fn raise_gate() { move_gate(@curve.next_up(@cutoff) else return) }

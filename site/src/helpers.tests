@@ -14,6 +14,11 @@ pub fn open_still() -> BrowserTab {
 // The four heaps from left to right: pyrite let go, missed nuggets, false finds and gold found.
 pub fn heaps(tab: BrowserTab) -> Text { tab.texts(css(".heap dd")).join(" ") }
 
+// The shares of the gold that's caught, the pyrite that's let go, and the pan that's gold.
+pub fn rates(tab: BrowserTab) -> Text { tab.texts(css(".rates dd")).join(" ") }
+
+pub fn verdict(tab: BrowserTab) -> Text { tab.texts(css(".verdict p")).join(" ") }
+
 pub fn enter(tab: BrowserTab, field: Str, text: Str) {
   tab.type(field, text)
   tab.press("enter")

@@ -3,6 +3,7 @@ import icons { Icon }
 
 import ../bench
 import ../rules/wash { Heap }
+import ../rules/wording { pebbles }
 
 fn count_of(heap: Heap) -> Text {
   if bench.is_separated { bench.tally.of(heap).with_commas() } else { "?" }
@@ -32,9 +33,7 @@ view Pool(title: Str, size: Int, is_pan: Bool) {
 pub view HeapSum() {
   live parts = Heap.all.map(heap => count_of(heap))
 
-  <p class="sum">
-    "{@parts.join(" + ")} = {bench.curve.pebbles.size.with_noun("pebble", "pebbles")}"
-  </p>
+  <p class="sum">"{@parts.join(" + ")} = {pebbles(bench.curve.pebbles.size)}"</p>
 }
 
 pub view SeparateButton() {
