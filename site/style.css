@@ -161,6 +161,7 @@ main {
   border-radius: 14px;
   background: var(--card);
 
+  h2 { font-size: 1.1rem; }
   .segmented { display: flex; width: 100%; }
   .segmented button { flex: 1; }
 }
@@ -175,4 +176,49 @@ main {
   output { color: var(--gold); font-weight: 700; font-variant-numeric: tabular-nums; }
   small { color: var(--muted-foreground); font-weight: 400; }
   [type="range"] { grid-column: 1 / -1; width: 100%; }
+}
+
+.prices {
+  display: grid;
+  grid-template-columns: 1fr 1fr;
+  gap: 16px;
+}
+
+.price {
+  display: grid;
+  gap: 4px;
+
+  label { gap: 3px; font-weight: 600; }
+  input { width: 100%; min-width: 0; }
+}
+
+.withheld {
+  display: grid;
+  place-items: center;
+  min-height: 200px;
+  padding: 24px;
+  border: 1px dashed var(--border);
+  border-radius: 10px;
+  color: var(--muted-foreground);
+  text-align: center;
+}
+
+.bill {
+  font-variant-numeric: tabular-nums;
+
+  /* These are the colors of the two bands under the curve. */
+  span::before { content: ""; display: inline-block; width: 9px; height: 9px; margin-right: 5px; border-radius: 2px; }
+  .missed::before { background: var(--gold); }
+  .false::before { background: var(--pyrite); }
+}
+
+.advice {
+  display: flex;
+  align-items: center;
+  justify-content: space-between;
+  gap: 12px;
+
+  b { color: var(--cheapest); }
+  small { display: block; color: var(--muted-foreground); }
+  button { flex: none; }
 }

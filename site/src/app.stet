@@ -1,5 +1,6 @@
 import widgets/toasts
 
+import ./views/costs_panel { CostsPanel }
 import ./views/creek_panel { CreekPanel }
 import ./views/verdict { Verdict }
 import ./views/gate { CutoffField }
@@ -23,6 +24,9 @@ view Page() {
       </section>
       <div class="panels">
         <section class="panel" aria-label="Pebbles"><CreekPanel/></section>
+        <section class="panel" aria-label="Costs">
+          <h2>"What a mistake costs"</h2><CostsPanel/>
+        </section>
       </div>
     </div>
     <toasts.ToastList/>

@@ -10,6 +10,7 @@ pub fn percent(part: Int, whole: Int) -> Text {
   "{rounded}%"
 }
 
+pub fn dollars(amount: Int) -> Text { "${amount.with_commas()}" }
 pub fn pebbles(count: Int) -> Text { count.with_noun("pebble", "pebbles") }
 
 pub fn verdict(tally: Tally) -> Text {

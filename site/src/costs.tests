@@ -1,0 +1,56 @@
+import test_tabs { css }
+
+import ./helpers { enter, heaps, open_still }
+
+with test_tabs
+
+test "the bill prices each kind of mistake" {
+  tab = open_still()
+  expect tab.texts(css(".bill")) == ["5 missed × $5 + 95 false × $1 = $120"]
+  enter(tab, "Cost of a missed nugget", "1000")
+  tab.type("Slider for the cost of a false find", "6")
+  expect tab.texts(css(".bill")) == ["5 missed × $1,000 + 95 false × $7 = $5,665"]
+  expect tab.value("Cost of a false find") == "7"
+}
+
+test "a price that can't be used changes nothing" {
+  tab = open_still()
+  for typed in ["-1", "1001", "2.5", "lots", ""] {
+    enter(tab, "Cost of a missed nugget", typed)
+    expect tab.texts(css(".bill b")) == ["$120"]
+  }
+}
+
+test "no cutoff on the scale has a lower bill than the one that's recommended" {
+  set_time_limit(120s)
+  tab = open_still()
+  var lowest = (Int.max_value(), 0)
+  for cutoff in 0..=100 {
+    enter(tab, "Cutoff", "{cutoff}")
+    counts = heaps(tab).split(' ').list().filter_map(count => count.to_int())
+    expect counts.sum() == 1000
+    cost = counts[1] * 5 + counts[2]
+    if cost <= lowest.0 { lowest = (cost, cutoff) }
+  }
+
+  (cost, cutoff) = lowest
+  expect tab.texts(css(".advice b")) == ["Cheapest: cutoff {cutoff}, for ${cost}"]
+  expect tab.texts(css(".advice small")) == ["That’s ${250 - cost} less than here."]
+  tab.click("Go there")
+  expect tab.value("Cutoff") == "{cutoff}" and tab.texts(css(".bill b")) == ["${cost}"]
+  expect tab.is_visible("The gate is there now.") and tab.is_disabled("Go there")
+}
+
+test "when mistakes are free, the gate is as cheap anywhere" {
+  tab = open_still()
+  enter(tab, "Cost of a missed nugget", "0")
+  enter(tab, "Cost of a false find", "0")
+  expect tab.is_visible("Where the gate is now costs the same.")
+}
+
+test "the bill isn't shown while the heaps are mixed" {
+  tab = open_still()
+  tab.click("Mix and hide")
+  expect tab.count(css(".bill, .advice")) == 0
+  expect tab.is_visible("Separate the heaps to see what the mistakes cost.")
+}
