@@ -21,7 +21,7 @@
   --cheapest: #7fe3bd;
 }
 
-p { margin: 0; }
+h1, h2, h3, p { margin: 0; }
 
 main {
   max-width: 1480px;
@@ -129,7 +129,7 @@ main {
   min-height: 84px;
   padding: 8px 16px;
 
-  p { font: 600 1.35rem / 1.2 var(--font-heading); text-wrap: balance; }
+  p { font: 600 1.5rem / 1.15 var(--font-heading); text-wrap: balance; }
 }
 
 .rates {
@@ -190,6 +190,7 @@ main {
 
   label { gap: 3px; font-weight: 600; }
   input { width: 100%; min-width: 0; }
+  .input { padding-left: 10px; }
 }
 
 .withheld {
@@ -221,4 +222,14 @@ main {
   b { color: var(--cheapest); }
   small { display: block; color: var(--muted-foreground); }
   button { flex: none; }
+}
+
+.chart {
+  position: relative;
+  height: clamp(170px, 100vh - 610px, 300px);
+  margin: 0;
+  padding: 0;
+
+  canvas { position: absolute; inset: 0; width: 100%; height: 100%; }
+  .withheld { height: 100%; min-height: 0; }
 }

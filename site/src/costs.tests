@@ -1,4 +1,4 @@
-import test_tabs { css }
+import test_tabs { css, wait }
 
 import ./helpers { enter, heaps, open_still }
 
@@ -53,4 +53,40 @@ test "the bill isn't shown while the heaps are mixed" {
   tab.click("Mix and hide")
   expect tab.count(css(".bill, .advice")) == 0
   expect tab.is_visible("Separate the heaps to see what the mistakes cost.")
+}
+
+const chart = css("#curve")
+
+test "the curve marks the cheapest cutoff at its cost, and follows the prices" {
+  tab = open_still()
+  box = tab.bounding_box(chart)
+  (across, bottom, up) = (box.width - 66.0, box.height - 36.0, box.height - 46.0)
+
+  // With free misses, the highest of the free cutoffs is the top score, which is 90.
+  enter(tab, "Cost of a missed nugget", "0")
+  expect tab.texts(css(".advice b")) == ["Cheapest: cutoff 90, for $0"]
+  wait(100ms)
+  mark = tab.color_at(chart, 52.0 + across * 0.9, bottom + 3.0)
+  expect (mark.r, mark.g, mark.b) == (127, 227, 189)
+
+  // At $20 each, missing all 50 nuggets costs $1,000, which fills the chart with gold to its top.
+  enter(tab, "Cost of a missed nugget", "20")
+  wait(100ms)
+  gold = tab.color_at(chart, 52.0 + across * 0.95, bottom - up * 0.9)
+  expect gold.r > 240 and gold.b < 90
+  pyrite = tab.color_at(chart, 52.0 + across * 0.05, bottom - up * 0.9)
+  expect pyrite.a > 100 and (pyrite.r - pyrite.b).abs() < 30
+  expect tab.color_at(chart, 52.0 + across * 0.6, bottom - up * 0.9).a == 0
+}
+
+test "the gate can be dragged along the cost curve, but not along the ROC curve" {
+  tab = open_still()
+  slider = css(".chart .gate-slider")
+  tab.click("Close-up")
+  tab.point_at(slider, 52.0 + (tab.bounding_box(chart).width - 66.0) * 0.7, 50.0)
+  tab.pointer_down()
+  tab.pointer_up()
+  expect tab.value("Cutoff") == "70"
+  tab.click("ROC curve")
+  expect tab.count(slider) == 0 and tab.is_visible(chart)
 }

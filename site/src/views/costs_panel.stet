@@ -3,6 +3,7 @@ import ../bench
 import ../rules/curve { Price, Prices, max_price }
 import ../rules/score
 import ../rules/wording { dollars }
+import ./chart { Chart }
 import ./ladder { Ladder }
 
 const price_rungs = [0, 1, 2, 3, 4, 5, 7, 10, 15, 20, 30, 50, 100, 200, 500, max_price]
@@ -25,6 +26,7 @@ pub view CostsPanel() {
   } else if not bench.is_separated {
     <p class="withheld">"Separate the heaps to see what the mistakes cost."</p>
   } else {
+    <Chart/>
     <Bill/>
     <Advice/>
   }
