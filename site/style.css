@@ -13,6 +13,8 @@
   --muted: #1d2d2a;
   --accent: #2d423e;
   --popover: #1a2926;
+  --sidebar: #152220;
+  --primary-text: #ffc83d;
   --foreground: #f1ecdd;
   --muted-foreground: #a9b5ab;
   --gold: #ffc83d;
@@ -162,6 +164,7 @@ main {
   background: var(--card);
 
   h2 { font-size: 1.1rem; }
+  [role="tablist"] { margin: -6px 0 0; }
   .segmented { display: flex; width: 100%; }
   .segmented button { flex: 1; }
 }
@@ -226,10 +229,38 @@ main {
 
 .chart {
   position: relative;
-  height: clamp(170px, 100vh - 610px, 300px);
+  height: clamp(170px, 100vh - 612px, 300px);
   margin: 0;
   padding: 0;
 
   canvas { position: absolute; inset: 0; width: 100%; height: 100%; }
   .withheld { height: 100%; min-height: 0; }
+}
+
+.source {
+  display: grid;
+  gap: 10px;
+  margin: 0;
+  padding: 0;
+}
+
+.example-form {
+  display: grid;
+  grid-template-columns: 4.2rem 5.8rem 1fr auto;
+  align-items: end;
+  gap: 6px;
+
+  label { gap: 3px; font-weight: 600; white-space: nowrap; }
+  input, select { width: 100%; min-width: 0; }
+}
+
+.problem {
+  grid-column: 1 / -1;
+  color: var(--mistake);
+}
+
+.buttons {
+  display: flex;
+  flex-wrap: wrap;
+  gap: 8px;
 }

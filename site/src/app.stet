@@ -1,7 +1,7 @@
 import widgets/toasts
 
 import ./views/costs_panel { CostsPanel }
-import ./views/creek_panel { CreekPanel }
+import ./views/source_panel { SourcePanel }
 import ./views/verdict { Verdict }
 import ./views/gate { CutoffField }
 import ./views/scene { Scene }
@@ -23,7 +23,7 @@ view Page() {
         <div class="toolbar"><CutoffField/><HeapSum/><SeparateButton/></div>
       </section>
       <div class="panels">
-        <section class="panel" aria-label="Pebbles"><CreekPanel/></section>
+        <section class="panel" aria-label="Pebbles"><SourcePanel/></section>
         <section class="panel" aria-label="Costs">
           <h2>"What a mistake costs"</h2><CostsPanel/>
         </section>

@@ -1,27 +1,50 @@
 // The experiment that's on the page: its pebbles, its gate and its prices. Every figure and picture
 // is derived from these.
-import ./rules/creek { Creek, middle, scale }
+import ./notebook
+import ./rules/creek { Creek, scale }
 import ./rules/curve { Curve, Prices }
+import ./rules/examples { axis_for, dilute, most_copies }
 import ./rules/score { Cutoff }
 import ./rules/wash { wash }
 
+pub table Source | title: Str {
+  generated      | "Generated pebbles"
+  examples       | "Your examples"
+}
+
+pub var source = Source.generated
 pub var creek = Creek { nuggets: 50, skill: 90 }
-pub var cutoff = middle
 pub var prices = Prices { missed: 5, false_find: 1 }
 
 // While the heaps are mixed, the page keeps back which pebbles are gold, so that a class can guess.
 pub var is_separated = true
 
-pub live curve = Curve(@creek.scoop(), scale)
+// Each source has its own scale, and so its own gate. Until it's moved, that stands halfway along.
+var gates = Map<Source, Cutoff>()
+var wanted_copies: Size = 1
+
+pub live copies: Size = min(@wanted_copies, most_copies(notebook.entries))
+
+pub live curve = match @source {
+  :generated => Curve(@creek.scoop(), scale)
+  :examples => curve_of_examples()
+}
+
+pub live cutoff = @curve.axis.clamp(@gates.get(@source) else @curve.axis.cutoff_at(0.5))
 pub live tally = wash(@curve.pebbles, @cutoff)
 pub live cheapest = @curve.cheapest(@prices)
 
+fn curve_of_examples() -> Curve {
+  pebbles = dilute(notebook.entries, @copies)
+  Curve(pebbles, axis_for(pebbles))
+}
+
+pub fn set_source(to: Source) { @source = to }
 pub fn set_creek(to: Creek) { @creek = to }
 pub fn set_prices(to: Prices) { @prices = to }
+pub fn set_copies(to: Size) { @wanted_copies = to }
+pub fn set_separated(is_on: Bool) { @is_separated = is_on }
 
-pub fn move_gate(to: Cutoff) { @cutoff = @curve.axis.clamp(to) }
-
+pub fn move_gate(to: Cutoff) { @gates[@source] = @curve.axis.clamp(to) }
 pub fn raise_gate() { move_gate(@curve.next_up(@cutoff) else return) }
 pub fn lower_gate() { move_gate(@curve.next_down(@cutoff) else return) }
-
-pub fn set_separated(is_on: Bool) { @is_separated = is_on }

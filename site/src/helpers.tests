@@ -28,3 +28,21 @@ pub fn enter(tab: BrowserTab, field: Str, text: Str) {
 pub fn sluice_x(tab: BrowserTab, fraction: F64) -> F64 {
   tab.bounding_box(gate).width * (0.06 + 0.88 * fraction)
 }
+
+pub fn add_example(tab: BrowserTab, score: Str, answer: Str, name: Str = "") {
+  tab.type("Score", score)
+  tab.type("True answer", answer)
+  tab.type("Name", name)
+  tab.click("Add the example")
+}
+
+// These have a tie between gold and pyrite at 60.
+pub fn open_examples() -> BrowserTab {
+  tab = open_still()
+  tab.click("Your examples")
+  add_example(tab, "90", "Gold", name: "Ring")
+  add_example(tab, "60", "Gold", name: "Chain")
+  add_example(tab, "60", "Pyrite", name: "Cap")
+  add_example(tab, "5", "Pyrite", name: "Nail")
+  tab
+}

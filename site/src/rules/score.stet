@@ -12,6 +12,8 @@ pub fn read(typed: Str) -> Cutoff? {
   Cutoff.from_float(try plain.replace(",", ".").to_float(), :half_even)
 }
 
+pub fn read_score(typed: Str) -> Score? { Score.of(try read(typed)) }
+
 // "1,250" is over a thousand in London and under two in Paris, so it's safer not to guess.
 fn may_mark_thousands(typed: Str) -> Bool {
   (whole, some(rest)) = typed.cut(',') else return false

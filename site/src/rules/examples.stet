@@ -1,0 +1,50 @@
+// A teacher's own examples, and the pebbles that they become.
+import json { Json }
+
+import ./axis { Axis }
+import ./score { Cutoff, Score }
+import ./wash { Pebble, wash }
+
+// With more than this, the pebbles would be too small to see.
+pub const max_pebbles = 2000
+pub const too_many = "The sluice holds 2,000 examples at most."
+
+pub data Example { name: Text = "", score: Score, is_gold: Bool }
+pub Example is Json
+
+pub fn Example.pebble(self) -> Pebble { Pebble { score: @score, is_gold: @is_gold } }
+
+// Makes gold rarer by repeating each piece of pyrite. Unlike dropping nuggets, that leaves the
+// test's own rates exactly as they were.
+pub fn dilute(examples: [Example], copies: Size) -> List<Pebble> {
+  claim every cutoff: Cutoff {
+    wash(result, cutoff).found == examples.count(it => it.is_gold and it.score > cutoff)
+      and wash(result, cutoff).missed == examples.count(it => it.is_gold and it.score <= cutoff)
+      and wash(result, cutoff).false_finds
+        == copies * examples.count(it => not it.is_gold and it.score > cutoff)
+      and wash(result, cutoff).rejected
+        == copies * examples.count(it => not it.is_gold and it.score <= cutoff)
+  }
+
+  var pebbles = List<Pebble>()
+  for example in examples {
+    pebbles.append(List.filled(if example.is_gold { 1 } else { copies }, example.pebble()))
+  }
+
+  pebbles
+}
+
+pub fn most_copies(examples: [Example]) -> Size {
+  claim result >= 1
+
+  gold = examples.count(example => example.is_gold)
+  pyrite = examples.size - gold
+  if pyrite == 0 { 1 } else { max((max_pebbles - gold) / pyrite, 1) }
+}
+
+pub fn axis_for(pebbles: [Pebble]) -> Axis {
+  claim every pebble in pebbles { result.low < pebble.score <= result.high }
+
+  scores = pebbles.map(pebble => pebble.score)
+  Axis.around(scores.min() else 1.0, scores.max() else 100.0)
+}

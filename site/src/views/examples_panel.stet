@@ -1,0 +1,80 @@
+// The controls for a teacher's own examples.
+import icons { Icon }
+
+import ../bench
+import ../notebook
+import ../rules/examples { Example, most_copies, too_many }
+import ../rules/score { read_score }
+import ./ladder { Ladder }
+
+const copy_rungs = [1, 2, 3, 4, 5, 7, 10, 15, 20, 30, 50, 100]
+
+type Answer = gold | pyrite
+
+pub view ExamplesPanel() {
+  <ExampleForm/>
+  <Dilution/>
+  <div class="buttons">
+    <button disabled={not notebook.can_undo} on.click={notebook.undo()}>
+      <Icon name={icons.undo_2}/>"Undo"
+    </button>
+  </div>
+}
+
+view ExampleForm() {
+  var name = ""
+  var typed_score = ""
+  var answer = Answer.gold
+  var problem = ""
+
+  fn add() {
+    Window.focus("score")
+    if notebook.is_full {
+      @problem = too_many
+      return
+    }
+
+    entered = read_score(@typed_score) else {
+      @problem = "Enter a score such as 72 or 0.85, within a million of zero."
+      return
+    }
+
+    notebook.add(Example { name: @name.trim(), score: entered, is_gold: @answer == :gold })
+    (@name, @typed_score, @problem) = ("", "", "")
+  }
+
+  <form class="example-form" on.submit={add()}>
+    <label>
+      "Score"
+      <input id="score" autocomplete="off" value={edit @typed_score} on.input={@problem = ""}/>
+    </label>
+    <label>
+      "True answer"
+      <select value={edit @answer}>
+        <option value="gold">"Gold"</option>
+        <option value="pyrite">"Pyrite"</option>
+      </select>
+    </label>
+    <label>"Name" <input autocomplete="off" placeholder="optional" value={edit @name}/></label>
+    <button class="icon" aria-label="Add the example"><Icon name={icons.plus}/></button>
+    if not @problem.is_empty() { <p class="problem" role="alert">{@problem}</p> }
+  </form>
+}
+
+view Dilution() {
+  live rungs = copy_rungs.filter(copies => copies <= most_copies(notebook.entries))
+  live rarity = "{bench.tally.gold().with_commas()} in {bench.tally.total().with_commas()}"
+
+  <div class="dial">
+    <label for="copies">"Make gold rarer"</label>
+    <output for="copies"><small>"each pyrite × {bench.copies}, so "</small>{@rarity}</output>
+    <Ladder
+      id="copies"
+      rungs={@rungs}
+      at={bench.copies}
+      spoken={@rarity}
+      disabled={@rungs.size < 2}
+      on.pick={bench.set_copies(value)}
+    />
+  </div>
+}
