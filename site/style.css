@@ -264,3 +264,10 @@ main {
   flex-wrap: wrap;
   gap: 8px;
 }
+
+.list-dialog {
+  width: 34rem;
+
+  textarea { width: 100%; height: 16rem; font-family: ui-monospace, monospace; field-sizing: fixed; }
+  footer > :first-child { margin-right: auto; }
+}

@@ -4,6 +4,7 @@ import ./views/costs_panel { CostsPanel }
 import ./views/source_panel { SourcePanel }
 import ./views/verdict { Verdict }
 import ./views/gate { CutoffField }
+import ./views/list_dialog { ListDialog }
 import ./views/scene { Scene }
 import ./views/tally { HeapSum, Heaps, SeparateButton }
 
@@ -29,6 +30,7 @@ view Page() {
         </section>
       </div>
     </div>
+    <ListDialog/>
     <toasts.ToastList/>
   </main>
 }

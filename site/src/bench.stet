@@ -3,7 +3,7 @@
 import ./notebook
 import ./rules/creek { Creek, scale }
 import ./rules/curve { Curve, Prices }
-import ./rules/examples { axis_for, dilute, most_copies }
+import ./rules/examples { Example, axis_for, dilute, most_copies }
 import ./rules/score { Cutoff }
 import ./rules/wash { wash }
 
@@ -48,3 +48,10 @@ pub fn set_separated(is_on: Bool) { @is_separated = is_on }
 pub fn move_gate(to: Cutoff) { @gates[@source] = @curve.axis.clamp(to) }
 pub fn raise_gate() { move_gate(@curve.next_up(@cutoff) else return) }
 pub fn lower_gate() { move_gate(@curve.next_down(@cutoff) else return) }
+
+// A new list may be on another scale altogether. If the gate would be off it, that starts afresh.
+pub fn start_over_with(entries: List<Example>) {
+  notebook.replace_all(entries)
+  if @gates.get(@source) != some(@cutoff) { _ = @gates.swap_remove(@source) }
+  @wanted_copies = 1
+}

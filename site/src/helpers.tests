@@ -46,3 +46,10 @@ pub fn open_examples() -> BrowserTab {
   add_example(tab, "5", "Pyrite", name: "Nail")
   tab
 }
+
+pub fn paste_list(tab: BrowserTab, text: Str) {
+  tab.click("Paste or edit a list")
+  tab.type("List of examples", "")
+  tab.paste("List of examples", text)
+  tab.click("Wash these")
+}

@@ -1,6 +1,8 @@
-import test_tabs { css, role }
+import test_tabs { css, role, wait }
 
-import ./helpers { add_example, enter, gate, heaps, open_examples, open_still, rates, verdict }
+import ./helpers {
+  add_example, enter, gate, heaps, open_examples, open_still, paste_list, rates, verdict,
+}
 
 with test_tabs
 
@@ -84,4 +86,50 @@ test "saved examples that can't be read don't stop the page" {
   tab.click("Your examples")
   add_example(tab, "80", "Gold")
   expect tab.texts(css(".sum")) == ["0 + 0 + 0 + 1 = 1 pebble"]
+}
+
+test "a pasted list replaces the examples, on its own scale, and can be undone" {
+  tab = open_examples()
+  enter(tab, "Cutoff", "70")
+  paste_list(tab, "0.9\t1\n0.8\t0\n0.7\t0\n0.1\t0")
+
+  // The new axis runs from 0 to 0.9.
+  expect tab.value("Cutoff") == "0.45" and heaps(tab) == "1 0 2 1"
+  tab.click("Undo")
+  expect heaps(tab) == "1 0 1 2"
+}
+
+test "a list with a bad line stays open to be mended, and Cancel changes nothing" {
+  tab = open_examples()
+  paste_list(tab, "5, gold\n7, glod")
+  expect tab.texts(role(:alert)) == ["Line 2: “glod” isn’t an answer. Write gold or pyrite."]
+  tab.click("Cancel")
+  expect heaps(tab) == "1 0 1 2"
+  tab.click("Paste or edit a list")
+  expect tab.value("List of examples")
+    == "name,score,answer\nRing,90,gold\nChain,60,gold\nCap,60,pyrite\nNail,5,pyrite\n"
+}
+
+test "a file is opened into the list, unless it isn't text" {
+  tab = open_examples()
+  tab.add_file("photo.csv", "text/csv", [0xff, 0xd8, 0xff])
+  tab.add_file("class.csv", "text/csv", "score;answer\r\n1,5;no\r\n8,5;yes\r\n".bytes)
+  tab.click("Paste or edit a list")
+  tab.drop_files("List of examples", ["photo.csv"])
+  wait(100ms)
+  expect tab.has_text(role(:alert), "That file couldn’t be read.")
+  tab.drop_files("List of examples", ["class.csv"])
+  wait(100ms)
+  tab.click("Wash these")
+  expect heaps(tab) == "1 0 0 1"
+}
+
+test "the longest list is washed, and then no more can be added" {
+  set_time_limit(120s)
+  tab = open_examples()
+  paste_list(tab, List.filled_by(2000, i => "{i + 1}, {Int(i >= 1900)}").join("\n"))
+  expect heaps(tab) == "1,000 0 900 100"
+  expect tab.texts(css(".advice b")) == ["Cheapest: cutoff 1900, for $0"]
+  add_example(tab, "5", "Gold")
+  expect tab.texts(role(:alert)) == ["The sluice holds 2,000 examples at most."]
 }

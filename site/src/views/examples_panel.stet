@@ -6,6 +6,7 @@ import ../notebook
 import ../rules/examples { Example, most_copies, too_many }
 import ../rules/score { read_score }
 import ./ladder { Ladder }
+import ./list_dialog
 
 const copy_rungs = [1, 2, 3, 4, 5, 7, 10, 15, 20, 30, 50, 100]
 
@@ -15,6 +16,9 @@ pub view ExamplesPanel() {
   <ExampleForm/>
   <Dilution/>
   <div class="buttons">
+    <button on.click={list_dialog.open()}>
+      <Icon name={icons.clipboard_list}/>"Paste or edit a list"
+    </button>
     <button disabled={not notebook.can_undo} on.click={notebook.undo()}>
       <Icon name={icons.undo_2}/>"Undo"
     </button>

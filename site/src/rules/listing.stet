@@ -1,0 +1,100 @@
+// Examples as text, one to a line: an optional name, a score, and the true answer. It can be typed,
+// pasted from a spreadsheet, or read from a CSV file.
+import csv
+
+import ./examples { Example, max_pebbles, too_many }
+import ./score
+
+pub type Fault = bad_shape | bad_score(Text) | bad_answer(Text) | over_limit
+pub data BadLine { number: Int, fault: Fault }
+
+pub fn BadLine.message(self) -> Text {
+  reason = match @fault {
+    :bad_shape => "Write a score and an answer, with a name before them if you like."
+    :bad_score(cell) =>
+      "“{cell}” isn’t a score. Write one such as 72 or 0.85, within a million of zero."
+    :bad_answer(cell) => "“{cell}” isn’t an answer. Write gold or pyrite."
+    :over_limit => too_many
+  }
+
+  "Line {@number}: {reason}"
+}
+
+// One bad line fails the whole list, since leaving it out would quietly change every figure.
+pub fn read(text: Str) -> List<Example> {
+  claim if succeeds { result.size <= max_pebbles }
+
+  var found = List<Example>(), is_first = true
+  for index, line in (text.strip_prefix("\u{feff}") else text)
+      .replace("\r\n", "\n")
+      .replace("\r", "\n")
+      .lines() {
+    number = index + 1
+    cells = cells_of(line) else fail BadLine { number, fault: :bad_shape }
+    if cells.all(cell => cell.is_empty()) { continue }
+    if replace(edit is_first, false) and is_heading(cells) { continue }
+    if found.size == max_pebbles { fail BadLine { number, fault: :over_limit } }
+    found.push(example_from(cells) catch fault { fail BadLine { number, fault } })
+  }
+
+  found
+}
+
+// A name or a score may have a comma in it, but an answer can't, so a line's last separator is the
+// real one. A line that has none is split at its spaces.
+fn cells_of(line: Str) -> List<Text>? {
+  trimmed = line.trim()
+  at = trimmed.bytes.find_last_where(byte => byte is ',' | ';' | '\t') else return words_of(trimmed)
+  separator: csv.Separator = match trimmed[at] {
+    ',' => ','
+    ';' => ';'
+    else => '\t'
+  }
+
+  rows = csv.rows(csv.repair(trimmed, separator), separator) catch _ { return none }
+  (try rows.first()).map(cell => Text(cell.trim()))
+}
+
+fn words_of(line: Str) -> List<Text> {
+  words = line.words().list().map(word => Text(word))
+  if words.size <= 3 { return words }
+  [words[..words.size - 2].join(" "), words[words.size - 2], words[words.size - 1]]
+}
+
+fn is_heading(cells: [Text]) -> Bool {
+  2 <= cells.size <= 3
+    and cells.all(cell => score.read(cell) is none)
+    and answer_for(cells[cells.size - 1]) is none
+}
+
+fn example_from(cells: [Text]) -> Example {
+  if not 2 <= cells.size <= 3 { fail Fault.bad_shape }
+  (typed_score, answer) = (cells[cells.size - 2], cells[cells.size - 1])
+  Example {
+    name: if cells.size == 3 { csv.unescape_formula(cells[0]) } else { "" },
+    score: score.read_score(typed_score) else fail Fault.bad_score(typed_score),
+    is_gold: answer_for(answer) else fail Fault.bad_answer(answer),
+  }
+}
+
+fn answer_for(cell: Str) -> Bool? {
+  match cell.lower_ascii() {
+    "gold" | "yes" | "y" | "true" | "positive" | "1" => true
+    "pyrite" | "no" | "n" | "false" | "negative" | "0" => false
+    else => none
+  }
+}
+
+pub fn write(examples: [Example]) -> Text {
+  var sheet = csv.Writer.for_people(',', line_ending: :lf)
+  sheet.write_row(["name", "score", "answer"])
+  for example in examples {
+    sheet.write_row([
+      example.name,
+      score.text(example.score),
+      if example.is_gold { "gold" } else { "pyrite" },
+    ])
+  }
+
+  sheet.take_text()
+}

@@ -1,0 +1,58 @@
+import ./score { Score }
+
+const ring = Example { name: "Old ring", score: 0.75, is_gold: true }
+
+test "a line can be typed, pasted from a spreadsheet, or saved by one" {
+  line = each(
+    "Old ring, 0.75, gold",
+    "Old ring 0.75 YES",
+    "Old ring\t0,75\t1",
+    "Old ring;0,75;TRUE",
+    `"Old ring",.75,positive`,
+  )
+  expect read(line) == [ring]
+}
+
+test "a name is optional, and may have a comma in it" {
+  expect read("-3 pyrite\nCap, bent\t4\tno\n,5,0") == [
+    Example { score: -3.0, is_gold: false },
+    Example { name: "Cap, bent", score: 4.0, is_gold: false },
+    Example { score: 5.0, is_gold: false },
+  ]
+}
+
+test "a heading, blank lines and a byte-order mark are passed over" {
+  expect read("\u{feff}\r\nItem,Reading,Truth\r\n,,\r\nOld ring,0.75,gold\r\n") == [ring]
+  expect read("").is_empty()
+}
+
+test "a bad line is named, even if it's the first" {
+  expect read("high, gold") fails BadLine { number: 1, fault: :bad_score("high") }
+  expect read("5, glod") fails BadLine { number: 1, fault: :bad_answer("glod") }
+  expect read("5, gold\n\n7") fails BadLine { number: 3, fault: :bad_shape }
+  expect read("5, gold\nscore, answer") fails BadLine { number: 2, .. }
+  expect read("a, b, 5, gold") fails BadLine { number: 1, fault: :bad_shape }
+  expect read("2000000, gold") fails BadLine { fault: :bad_score(_), .. }
+}
+
+test "a list can't be longer than the sluice holds" {
+  expect read("5, gold\n".repeat(2000)).size == 2000
+  expect read("5, gold\n".repeat(2001)) fails BadLine { number: 2001, fault: :over_limit }
+}
+
+test "what's written reads back the same" (rows: List<(Text, Score, Bool)>) {
+  // A field on the page holds one line, and its name is trimmed.
+  written = rows.map(((name, at, is_gold)) => {
+    Example { name: name.replace("\n", " ").replace("\r", " ").trim(), score: at, is_gold }
+  })
+
+  expect read(write(written)) == written
+}
+
+test "a name that a spreadsheet would run is made safe, and comes back unchanged" {
+  written = [
+    Example { name: each("=1+1", "@home", `a "b", c;d`, "-x"), score: -2.5, is_gold: true },
+  ]
+  expect read(write(written)) == written
+  expect not write(written).contains("\n=")
+}

@@ -1,0 +1,80 @@
+// Edits all of the examples at once, as text.
+import browser
+import uploads
+import widgets/dialog
+
+import ../bench
+import ../notebook
+import ../rules/listing
+
+const largest_file = 1_000_000
+
+var is_open = false
+
+pub fn open() { @is_open = true }
+
+pub view ListDialog() {
+  if @is_open { <Editor on.close={@is_open = false}/> }
+}
+
+view Editor(on.close) {
+  var draft = if notebook.entries.is_empty() { "" } else { listing.write(notebook.entries) }
+  var problem = ""
+
+  action load(file: File) {
+    restart if running
+
+    contents = if Files.size(file) <= largest_file { await Files.read_text(file) } else { none }
+    match contents {
+      some(text) => (@draft, @problem) = (text, "")
+      none => @problem = "That file couldn’t be read. Choose a CSV file in UTF-8, of up to 1 MB."
+    }
+  }
+
+  fn save() {
+    examples = listing.read(@draft) catch bad {
+      @problem = bad.message()
+      return
+    }
+
+    bench.start_over_with(examples)
+    on.close()
+  }
+
+  // A stray click outside mustn't throw away a long list, so this isn't a plain Dialog.
+  <dialog.AlertDialog
+    class="list-dialog"
+    aria-label="Your examples, as a list"
+    on.close={on.close()}
+  >
+    <form on.submit={save()}>
+      <h2>"Your examples, as a list"</h2>
+      <p class="muted">
+        "Give each line a name if you like, then a score, then the true answer: gold or pyrite, yes or no, 1 or 0. "
+        "You can paste those columns from a spreadsheet."
+      </p>
+      <uploads.DropZone on.files={if value.first() is some(file) { load(file) }}>
+        <textarea
+          aria-label="List of examples"
+          autofocus
+          spellcheck="false"
+          placeholder="Wedding ring, 88, gold\nBottle cap, 62, pyrite\n41, pyrite"
+          value={edit @draft}
+          on.input={@problem = ""}
+        ></textarea>
+      </uploads.DropZone>
+      if not @problem.is_empty() { <p class="problem" role="alert">{@problem}</p> }
+      <footer>
+        <uploads.FileButton
+          accept=".csv,.tsv,.txt"
+          multiple={false}
+          on.files={if value.first() is some(file) { load(file) }}
+        >
+          "Open a file"
+        </uploads.FileButton>
+        <button type="button" on.click={on.close()}>"Cancel"</button>
+        <button class="primary">"Wash these"</button>
+      </footer>
+    </form>
+  </dialog.AlertDialog>
+}
