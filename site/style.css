@@ -2,7 +2,8 @@
 
 @palette { color: #f5b921; gray: neutral }
 
-:root {
+/* The page is always dark, since gold glitters best that way. */
+:root:has(.dark) {
   color-scheme: dark;
   --font-heading: "Iowan Old Style", "Palatino Linotype", Palatino, Georgia, "Liberation Serif", serif;
   --font-sans: -apple-system, "Segoe UI", Roboto, Helvetica, Arial, sans-serif;
@@ -13,8 +14,6 @@
   --muted: #1d2d2a;
   --accent: #2d423e;
   --popover: #1a2926;
-  --sidebar: #152220;
-  --primary-text: #ffc83d;
   --foreground: #f1ecdd;
   --muted-foreground: #a9b5ab;
   --gold: #ffc83d;
@@ -24,6 +23,7 @@
 }
 
 h1, h2, h3, p { margin: 0; }
+h2, h3 { font-family: var(--font-heading); letter-spacing: 0; }
 
 main {
   max-width: 1480px;
@@ -58,7 +58,7 @@ main {
 
 .scene {
   position: relative;
-  height: clamp(380px, 100vh - 300px, 640px);
+  height: clamp(380px, 100vh - 276px, 640px);
 
   canvas { position: absolute; inset: 0; width: 100%; height: 100%; }
 }
@@ -163,7 +163,7 @@ main {
   border-radius: 14px;
   background: var(--card);
 
-  h2 { font-size: 1.1rem; }
+  h2 { font-size: 1.2rem; }
   [role="tablist"] { margin: -6px 0 0; }
   .segmented { display: flex; width: 100%; }
   .segmented button { flex: 1; }
@@ -229,7 +229,7 @@ main {
 
 .chart {
   position: relative;
-  height: clamp(170px, 100vh - 612px, 300px);
+  height: clamp(170px, 100vh - 586px, 300px);
   margin: 0;
   padding: 0;
 
@@ -252,6 +252,7 @@ main {
 
   label { gap: 3px; font-weight: 600; white-space: nowrap; }
   input, select { width: 100%; min-width: 0; }
+  button { align-self: end; margin: 0; }
 }
 
 .problem {
@@ -270,4 +271,28 @@ main {
 
   textarea { width: 100%; height: 16rem; font-family: ui-monospace, monospace; field-sizing: fixed; }
   footer > :first-child { margin-right: auto; }
+}
+
+.invitation {
+  position: absolute;
+  inset: 0;
+  display: grid;
+  place-content: center;
+  justify-items: center;
+  gap: 12px;
+  padding: 24px;
+  background: rgb(13 23 21 / 0.7);
+  backdrop-filter: blur(5px);
+  text-align: center;
+
+  h2 { color: var(--gold); font-size: 1.6rem; }
+  p { max-width: 26rem; }
+}
+
+.examples {
+  margin-top: 32px;
+  outline: none;
+
+  h2 { margin-bottom: 12px; font-size: 1.4rem; }
+  .mistake { color: var(--mistake); font-weight: 600; }
 }

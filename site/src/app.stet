@@ -1,6 +1,8 @@
 import widgets/toasts
 
+import ./bench
 import ./views/costs_panel { CostsPanel }
+import ./views/examples_table { ExamplesTable }
 import ./views/source_panel { SourcePanel }
 import ./views/verdict { Verdict }
 import ./views/gate { CutoffField }
@@ -30,6 +32,7 @@ view Page() {
         </section>
       </div>
     </div>
+    if bench.source == :examples and not bench.curve.pebbles.is_empty() { <ExamplesTable/> }
     <ListDialog/>
     <toasts.ToastList/>
   </main>

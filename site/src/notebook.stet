@@ -25,6 +25,8 @@ pub fn replace_all(examples: List<Example>) {
 
 pub fn add(example: Example) { replace_all(@entries + [example]) }
 
+pub fn remove(position: Int) { replace_all(@entries[..position] + @entries[position + 1..]) }
+
 pub fn undo() {
   var notebook = copy @saved.value
   if @past.undo(edit notebook) { @saved.set(notebook) }

@@ -1,4 +1,4 @@
-import test_tabs { css, role, wait }
+import test_tabs { BrowserTab, css, role, wait }
 
 import ./helpers {
   add_example, enter, gate, heaps, open_examples, open_still, paste_list, rates, verdict,
@@ -132,4 +132,52 @@ test "the longest list is washed, and then no more can be added" {
   expect tab.texts(css(".advice b")) == ["Cheapest: cutoff 1900, for $0"]
   add_example(tab, "5", "Gold")
   expect tab.texts(role(:alert)) == ["The sluice holds 2,000 examples at most."]
+}
+
+fn rows(tab: BrowserTab) -> List<Text> {
+  cells = tab.texts(css(".examples tbody td")).filter(cell => not cell.is_empty())
+  cells.chunks(4).map(row => row.join(" | "))
+}
+
+test "the table says where each example lands, unless the heaps are mixed" {
+  tab = open_examples()
+  add_example(tab, "12.5", "Gold")
+  expect rows(tab) == [
+    "Ring | 90 | Gold | Gold found",
+    "Chain | 60 | Gold | Gold found",
+    "Cap | 60 | Pyrite | False finds",
+    "Nail | 5 | Pyrite | Pyrite let go",
+    "Pebble 5 | 12.5 | Gold | Missed nuggets",
+  ]
+
+  tab.click("Mix and hide")
+  expect rows(tab)[2..4] == ["Cap | 60 | ? | The pan", "Nail | 5 | ? | Downstream"]
+}
+
+test "the example that's removed is the one that was clicked, however the table is sorted" {
+  tab = open_examples()
+  tab.click(css(".examples th button", text: "Example"))
+  tab.double_click("Remove Cap")
+  expect rows(tab).map(row => row.first_bytes(4)) == ["Chai", "Nail", "Ring"]
+  tab.double_click("Remove Ring")
+  expect heaps(tab) == "1 0 0 1"
+}
+
+test "the sample can be loaded, removed and brought back" {
+  tab = open_still()
+  tab.click("Your examples")
+  tab.click("Load a sample")
+  expect heaps(tab) == "11 1 5 5"
+  tab.click("Remove all")
+  expect tab.is_visible("Bring your own test")
+  tab.click("Undo")
+  expect heaps(tab) == "11 1 5 5"
+}
+
+test "a download has each example once, however rare the gold has been made" {
+  tab = open_examples()
+  tab.type("Make gold rarer", "3")
+  tab.click("Download")
+  expect tab.downloads().map(file => file.text())
+    == ["\u{feff}name,score,answer\nRing,90,gold\nChain,60,gold\nCap,60,pyrite\nNail,5,pyrite\n"]
 }

@@ -7,11 +7,11 @@ import random
 import ../scene/shapes { Point }
 import ./drawing { Pen, fill, gradient, stroke, trace_path }
 
-const cell = 48
+const cell = 96
 const variants = 12
 
 // A pebble's radius in its cell, which leaves room for corners and a shadow.
-const stone_radius = 18.0
+const stone_radius = 36.0
 
 table Mineral | corners: Int | light: Str | body: Str | dark: Str {
   gold        | 9            | "#fff3b0"  | "#ffc21f" | "#b86e00"
@@ -53,22 +53,22 @@ fn outline(corners: Int, edit rng: random.Rng) -> List<Point> {
 
 // The light comes from the top left.
 fn carve(pen: Pen, mineral: Mineral, corners: [Point]) {
-  trace_path(pen, corners.map(it => Point { x: it.x + 1.0, y: it.y + 2.5 }))
+  trace_path(pen, corners.map(it => Point { x: it.x + 2.0, y: it.y + 5.0 }))
   fill(pen, "rgb(0 0 0 / 0.4)")
 
-  (top_left, bottom_right) = (Point { x: -14.0, y: -16.0 }, Point { x: 12.0, y: 16.0 })
+  (top_left, bottom_right) = (Point { x: -28.0, y: -32.0 }, Point { x: 24.0, y: 32.0 })
   trace_path(pen, corners)
   pen.close_path()
   pen.fill_style =
     gradient(pen, top_left, bottom_right, [mineral.light, mineral.body, mineral.dark])
   pen.fill()
 
-  trace_path(pen, corners.map(it => Point { x: it.x * 0.56 - 2.0, y: it.y * 0.56 - 2.5 }))
+  trace_path(pen, corners.map(it => Point { x: it.x * 0.56 - 4.0, y: it.y * 0.56 - 5.0 }))
   pen.close_path()
   pen.fill_style =
     gradient(pen, top_left, bottom_right, [mineral.light, mineral.body, mineral.body])
   pen.fill()
-  stroke(pen, "rgb(255 255 255 / 0.25)", 1.0)
+  stroke(pen, "rgb(255 255 255 / 0.25)", 2.0)
 }
 
 // `truth` fades a pebble from the look that they all share, at 0, to its own, at 1. Pebbles with

@@ -27,9 +27,9 @@ fn Spiral.outline(self) -> Oval {
 }
 
 fn Spiral.spot(self, place: Int, source: Point) -> Spot {
-  distance = if @count == 1 { 0.0 } else { @spacing * (F64(place) + 0.4).sqrt() }
+  distance = if @count == 1 { 0.0 } else { @spacing * (F64(place) + 0.5).sqrt() }
   ring = Oval { x: @x, y: @y, rx: distance, ry: distance * slant }
-  Spot { at: ring.edge(F64(place) * golden_angle), radius: @spacing * 0.92, source }
+  Spot { at: ring.edge(F64(place) * golden_angle), radius: @spacing * 0.86, source }
 }
 
 // Sets spirals side by side in a bed, with the largest pebbles that fit.

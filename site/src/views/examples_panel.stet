@@ -3,6 +3,7 @@ import icons { Icon }
 
 import ../bench
 import ../notebook
+import ../rules/beach
 import ../rules/examples { Example, most_copies, too_many }
 import ../rules/score { read_score }
 import ./ladder { Ladder }
@@ -71,7 +72,9 @@ view Dilution() {
 
   <div class="dial">
     <label for="copies">"Make gold rarer"</label>
-    <output for="copies"><small>"each pyrite × {bench.copies}, so "</small>{@rarity}</output>
+    if not notebook.entries.is_empty() {
+      <output for="copies"><small>"each pyrite × {bench.copies}, so "</small>{@rarity}</output>
+    }
     <Ladder
       id="copies"
       rungs={@rungs}
@@ -80,5 +83,19 @@ view Dilution() {
       disabled={@rungs.size < 2}
       on.pick={bench.set_copies(value)}
     />
+  </div>
+}
+
+// This lies over the scene until there's something to wash.
+pub view Invitation() {
+  <div class="invitation">
+    <h2>"Bring your own test"</h2>
+    <p>
+      "Each example needs a score and a true answer. Call the thing that you’re looking for gold, and the rest pyrite."
+    </p>
+    <div class="buttons">
+      <button class="primary" on.click={bench.start_over_with(beach.finds)}>"Load a sample"</button>
+      <button on.click={list_dialog.open()}>"Paste a list"</button>
+    </div>
   </div>
 }

@@ -8,6 +8,7 @@ import ../scene/lineup { Lineup }
 import ../scene/motion { Motion }
 import ../scene/piles { arrange }
 import ../scene/plan { Plan }
+import ./examples_panel { Invitation }
 import ./gate { GateSlider }
 
 var layout = Layout { width: 860.0, height: 430.0 }
@@ -76,5 +77,6 @@ pub view Scene() {
       right={@layout.x_at(1.0)}
       style.height="{@layout.bottom()}px"
     />
+    if bench.curve.pebbles.is_empty() { <Invitation/> }
   </div>
 }

@@ -1,0 +1,76 @@
+// The teacher's examples, each with the heap that it lands in.
+import browser
+import fields
+import icons { Icon }
+import extra/data_table { DataTable }
+
+import ../bench
+import ../notebook
+import ../rules/listing
+import ../rules/score { Score }
+import ../rules/wash { heap_of }
+
+data Row { position: Int, name: Text, score: Score, answer: Text, heap: Text, is_mistake: Bool }
+Row is fields.Fields
+
+const columns = [
+  data_table.column("name", "Example", cell_class: "wrap"),
+  data_table.column("score", "Test score"),
+  data_table.column("answer", "Truth"),
+  data_table.column("heap", "Lands in", filter: true),
+  data_table.actions_column("Remove"),
+]
+
+// While the heaps are mixed, the rows don't hold the truth, so sorting or searching can't show it.
+fn row_at(position: Int) -> Row {
+  example = notebook.entries[position]
+  heap = heap_of(example.pebble(), bench.cutoff)
+  name = if example.name.is_empty() { "Pebble {position + 1}" } else { example.name }
+  pool = if heap.is_in_pan { "The pan" } else { "Downstream" }
+  row = Row { position, name, score: example.score, answer: "?", heap: pool, is_mistake: false }
+  if not bench.is_separated { return row }
+  Row {
+    ..row,
+    answer: if example.is_gold { "Gold" } else { "Pyrite" },
+    heap: heap.label,
+    is_mistake: heap.is_mistake(),
+  }
+}
+
+fn download() {
+  // Excel needs the byte-order mark to read names that aren't in ASCII.
+  Files.download(File(["\u{feff}{listing.write(notebook.entries)}"], "examples.csv"))
+}
+
+pub view ExamplesTable() {
+  live rows = List.filled_by(notebook.entries.size, position => row_at(position))
+  live table = data_table.table(@rows, row => "{row.position}", columns)
+
+  <section class="examples" aria-label="Table of examples" tabindex="-1">
+    <h2>"Where each example lands"</h2>
+    <DataTable table={@table} label="Examples">
+      view cell(row, field) {
+        match field {
+          "score" => "{score.text(row.score)}"
+          "heap" => <span class.mistake={row.is_mistake}>{row.heap}</span>
+          "actions" => <RemoveButton row={row}/>
+          else => "{@table.cell_text(row, field)}"
+        }
+      }
+      view buttons() {
+        <button on.click={download()}><Icon name={icons.download}/>"Download"</button>
+        <button on.click={bench.start_over_with([])}>"Remove all"</button>
+      }
+    </DataTable>
+  </section>
+}
+
+view RemoveButton(row: Row) {
+  <button
+    class="icon ghost small"
+    aria-label="Remove {row.name}"
+    on.click={notebook.remove(row.position)}
+  >
+    <Icon name={icons.x}/>
+  </button>
+}
