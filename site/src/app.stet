@@ -6,20 +6,21 @@ import ./views/examples_table { ExamplesTable }
 import ./views/source_panel { SourcePanel }
 import ./views/verdict { Verdict }
 import ./views/gate { CutoffField }
+import ./views/lessons { Explanation, Lessons }
 import ./views/list_dialog { ListDialog }
 import ./views/scene { Scene }
 import ./views/tally { HeapSum, Heaps, SeparateButton }
 
 view Page() {
   <main class="dark">
-    <header class="masthead">
+    <header id="top" class="masthead">
       <h1>"Gold in the Pan"</h1>
       <p>
         "A good detector can still fill your pan with fool’s gold. Drag the gate, then make gold rarer."
       </p>
     </header>
     <div class="bench">
-      <section class="stage" aria-label="The sluice">
+      <section id="stage" class="stage" tabindex="-1" aria-label="The sluice">
         <Verdict/>
         <Scene/>
         <Heaps/>
@@ -33,6 +34,8 @@ view Page() {
       </div>
     </div>
     if bench.source == :examples and not bench.curve.pebbles.is_empty() { <ExamplesTable/> }
+    <Lessons/>
+    <Explanation/>
     <ListDialog/>
     <toasts.ToastList/>
   </main>

@@ -4,6 +4,7 @@ import ./notebook
 import ./rules/creek { Creek, scale }
 import ./rules/curve { Curve, Prices }
 import ./rules/examples { Example, axis_for, dilute, most_copies }
+import ./rules/lessons { Lesson }
 import ./rules/score { Cutoff }
 import ./rules/wash { wash }
 
@@ -54,4 +55,10 @@ pub fn start_over_with(entries: List<Example>) {
   notebook.replace_all(entries)
   if @gates.get(@source) != some(@cutoff) { _ = @gates.swap_remove(@source) }
   @wanted_copies = 1
+}
+
+pub fn set_up(lesson: Lesson) {
+  (@source, @creek, @prices) = (Source.generated, lesson.creek(), lesson.prices())
+  @is_separated = not lesson.is_riddle()
+  move_gate(lesson.cutoff)
 }
