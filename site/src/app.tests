@@ -15,6 +15,20 @@ test "the page opens on a good detector and a pan that's mostly pyrite" {
   expect verdict(tab) == "95 of the 140 pebbles in the pan are fool’s gold."
 }
 
+test "the page fits a phone, and the gate stays put as the verdict changes" {
+  tab = open_still()
+  tab.resize(each(360, 768, 1200), 800)
+  top = tab.bounding_box(gate).y
+  for key in ["home", "end"] {
+    tab.press_in(gate, key)
+    expect tab.bounding_box(gate).y == top
+  }
+
+  tab.click("Your examples")
+  tab.click("Load a sample")
+  expect not tab.overflows_horizontally(css("html"))
+}
+
 test "the gate follows a drag, even past the end of the sluice, and stays where it's dropped" {
   tab = open_still()
   tab.point_at(gate, sluice_x(tab, 0.3), 60.0)
