@@ -32,14 +32,18 @@ main {
 }
 
 .masthead {
-  display: flex;
-  flex-wrap: wrap;
-  align-items: baseline;
-  gap: 0 20px;
-  padding: 12px 0 10px;
+  display: grid;
+  grid-template-columns: auto 1fr auto;
+  align-items: center;
+  gap: 4px 20px;
+  min-height: 58px;
+  padding: 8px 0;
 
   h1 { color: var(--gold); font-size: 1.9rem; }
   p { color: var(--muted-foreground); }
+  p:has(b) { color: var(--foreground); }
+  b { color: var(--gold); }
+  .buttons { gap: 4px; }
 }
 
 .bench {
@@ -349,6 +353,8 @@ main {
 }
 
 @media (max-width: 940px) {
+  .masthead { grid-template-columns: 1fr auto; column-gap: 8px; }
+  .masthead p { order: 1; grid-column: 1 / -1; }
   .bench { grid-template-columns: minmax(0, 1fr); gap: 12px; }
   .panels { grid-template-columns: repeat(auto-fit, minmax(min(330px, 100%), 1fr)); }
   .scene { height: clamp(320px, 62vw, 480px); }
@@ -359,6 +365,7 @@ main {
 @media (max-width: 600px) {
   main { padding-inline: 8px; }
   .masthead, .explanation, .lessons h2, .examples { padding-inline: 8px; }
+  .masthead h1 { font-size: 1.55rem; }
   .verdict, .toolbar, .panel { padding-inline: 12px; }
   .pool { padding-inline: 10px; }
   .pool dl { gap: 6px; }

@@ -8,17 +8,13 @@ import ./views/verdict { Verdict }
 import ./views/gate { CutoffField }
 import ./views/lessons { Explanation, Lessons }
 import ./views/list_dialog { ListDialog }
+import ./views/masthead { Masthead }
 import ./views/scene { Scene }
 import ./views/tally { HeapSum, Heaps, SeparateButton }
 
 view Page() {
   <main class="dark">
-    <header id="top" class="masthead">
-      <h1>"Gold in the Pan"</h1>
-      <p>
-        "A good detector can still fill your pan with fool’s gold. Drag the gate, then make gold rarer."
-      </p>
-    </header>
+    <Masthead/>
     <div class="bench">
       <section id="stage" class="stage" tabindex="-1" aria-label="The sluice">
         <Verdict/>

@@ -16,6 +16,7 @@ pub table Source | title: Str {
 pub var source = Source.generated
 pub var creek = Creek { nuggets: 50, skill: 90 }
 pub var prices = Prices { missed: 5, false_find: 1 }
+pub var lesson: Lesson? = none
 
 // While the heaps are mixed, the page keeps back which pebbles are gold, so that a class can guess.
 pub var is_separated = true
@@ -40,7 +41,11 @@ fn curve_of_examples() -> Curve {
   Curve(pebbles, axis_for(pebbles))
 }
 
-pub fn set_source(to: Source) { @source = to }
+pub fn set_source(to: Source) {
+  @source = to
+  if to == :examples { leave_lesson() }
+}
+
 pub fn set_creek(to: Creek) { @creek = to }
 pub fn set_prices(to: Prices) { @prices = to }
 pub fn set_copies(to: Size) { @wanted_copies = to }
@@ -57,8 +62,11 @@ pub fn start_over_with(entries: List<Example>) {
   @wanted_copies = 1
 }
 
-pub fn set_up(lesson: Lesson) {
-  (@source, @creek, @prices) = (Source.generated, lesson.creek(), lesson.prices())
-  @is_separated = not lesson.is_riddle()
-  move_gate(lesson.cutoff)
+pub fn set_up(chosen: Lesson) {
+  @lesson = chosen
+  (@source, @creek, @prices) = (Source.generated, chosen.creek(), chosen.prices())
+  @is_separated = not chosen.is_riddle()
+  move_gate(chosen.cutoff)
 }
+
+pub fn leave_lesson() { @lesson = none }

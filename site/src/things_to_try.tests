@@ -56,3 +56,20 @@ test "when a false find is costly, the cheapest pan is pure and lets most gold g
   tab.click("Go there")
   expect counts(tab)[2] == 0 and counts(tab)[1] > 100
 }
+
+test "the tour goes through the experiments in order, with each one's story at the top" {
+  tab = open_still()
+  tab.click("Take the tour")
+  expect tab.texts(css(".masthead b")) == ["1. A rich seam."] and heaps(tab) == "450 50 50 450"
+  for _ in 0..5 { tab.click("Next") }
+  expect tab.has_text(css(".masthead"), "6. Never cry gold. As with a spam filter")
+  tab.click("Finish")
+  expect tab.count(css(".masthead b")) == 0 and tab.is_visible("Take the tour")
+}
+
+test "a story is put away when the tour is left, or a teacher turns to their own examples" {
+  tab = begin("The lazy prospector")
+  expect tab.texts(css(".masthead b")) == ["4. The lazy prospector."]
+  tab.click(each("Leave the tour", "Your examples"))
+  expect tab.count(css(".masthead b")) == 0
+}
