@@ -128,3 +128,14 @@ test "each random scoop is new, and the textbook one comes back" {
   tab.click("Textbook scoop")
   expect heaps(tab) == "855 5 95 45"
 }
+
+test "clicking and typing at random never breaks the page" {
+  set_time_limit(120s)
+  tab = open_still()
+  if each(false, true) {
+    tab.click("Your examples")
+    tab.click("Load a sample")
+  }
+
+  tab.run_random_steps(60)
+}

@@ -64,7 +64,7 @@ test "the curve marks the cheapest cutoff at its cost, and follows the prices" {
 
   // With free misses, the highest of the free cutoffs is the top score, which is 90.
   enter(tab, "Cost of a missed nugget", "0")
-  expect tab.texts(css(".advice b")) == ["Cheapest: cutoff 90, for $0"]
+  expect tab.texts(css(".advice b")) == ["Joint cheapest: cutoff 90, for $0"]
   wait(100ms)
   mark = tab.color_at(chart, 52.0 + across * 0.9, bottom + 3.0)
   expect (mark.r, mark.g, mark.b) == (127, 227, 189)

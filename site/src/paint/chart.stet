@@ -77,6 +77,8 @@ fn marks(pen: Pen, graph: Graph) {
     )
   }
 
+  for point in graph.tied { dot(pen, point, 4.0, cheapest_color) }
+
   has_headroom = best.y - frame.top() > 56.0
   flag = Point { ..best, y: best.y + if has_headroom { -46.0 } else { 36.0 } }
   line(pen, best, flag, cheapest_color, 1.5)

@@ -99,6 +99,12 @@ pub fn Curve.cheapest(self, prices: Prices) -> Stop {
   best
 }
 
+// The other stops that cost as little as the one that's recommended.
+pub fn Curve.tied_for_cheapest(self, prices: Prices) -> List<Stop> {
+  best = @cheapest(prices)
+  @stops.filter(stop => stop != best and prices.total(stop.tally) == prices.total(best.tally))
+}
+
 // The nearest higher cutoff that takes something out of the pan.
 pub fn Curve.next_up(self, cutoff: Cutoff) -> Cutoff? {
   @stops.first_where(stop => stop.cutoff > cutoff)?.cutoff

@@ -22,6 +22,12 @@ test "of cutoffs that tie, the highest is recommended" {
   expect curve.cheapest(Prices { missed: 0, false_find: 0 }).cutoff == 90.0
 }
 
+test "the cutoffs that tie with the recommended one are found too" {
+  tied = curve.tied_for_cheapest(Prices { missed: 2, false_find: 1 })
+  expect tied.map(stop => score.text(stop.cutoff)) == ["20", "50"]
+  expect curve.tied_for_cheapest(Prices { missed: 10, false_find: 1 }).is_empty()
+}
+
 test "it can be cheapest to keep everything, or nothing" {
   backward = Curve([gold(10.0), pyrite(90.0)], percent_axis)
   expect backward.cheapest(Prices { missed: 5, false_find: 1 }).tally.pan() == 2

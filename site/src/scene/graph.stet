@@ -1,6 +1,6 @@
 // The curve of every cutoff, as points on a chart.
-import ../rules/axis { round_up }
-import ../rules/curve { Curve, Prices }
+import ../rules/axis { Axis, round_up }
+import ../rules/curve { Curve, Prices, Stop }
 import ../rules/score { Cutoff }
 import ../rules/wash { Tally }
 import ../rules/wording { dollars }
@@ -31,6 +31,7 @@ pub data Graph {
   band: List<Point> = [],
   gate: Point,
   cheapest: Point,
+  tied: List<Point>,
 }
 
 // A close-up leaves the highest costs off the top, so that a shallow valley can be seen.
@@ -47,6 +48,7 @@ pub fn cost_graph(
   tallest = max(if is_close_up { min(valley, highest) } else { highest }, 1)
   step = round_up(tallest.ceil_div(5))
   ceiling = tallest.ceil_div(step) * step
+  plot = CostPlot { frame, axis: curve.axis, prices, ceiling }
 
   Graph {
     frame,
@@ -57,17 +59,19 @@ pub fn cost_graph(
       label: short_dollars(i * step),
     }),
     across_title: "Cutoff",
-    line: staircase(curve, frame, tally => share(prices.total(tally), ceiling)),
-    band: staircase(curve, frame, tally => share(prices.of_missed(tally), ceiling)),
-    gate: frame.at(
-      curve.axis.fraction(cutoff),
-      share(prices.total(curve.stop_at(cutoff).tally), ceiling),
-    ),
-    cheapest: frame.at(
-      curve.axis.fraction(cheapest.cutoff),
-      share(prices.total(cheapest.tally), ceiling),
-    ),
+    line: plot.staircase(curve.stops),
+    band: CostPlot { ..plot, prices: Prices { ..prices, false_find: 0 } }.staircase(curve.stops),
+    gate: plot.point(Stop { ..curve.stop_at(cutoff), cutoff }),
+    cheapest: plot.point(cheapest),
+    tied: curve.tied_for_cheapest(prices).map(stop => plot.point(stop)),
   }
+}
+
+// `ceiling` is the cost at the top of the frame.
+data CostPlot { frame: Frame, axis: Axis, prices: Prices, ceiling: Int }
+
+fn CostPlot.point(self, stop: Stop) -> Point {
+  @frame.at(@axis.fraction(stop.cutoff), share(@prices.total(stop.tally), @ceiling))
 }
 
 fn share(part: Int, whole: Int) -> F64 { F64(part) / F64(whole) }
@@ -81,13 +85,11 @@ fn short_dollars(amount: Int) -> Text {
 }
 
 // A cost is level from one stop to the next, so sloping lines would show costs that no cutoff has.
-fn staircase(curve: Curve, frame: Frame, height_of: fn(Tally) -> F64) -> List<Point> {
+fn CostPlot.staircase(self, stops: [Stop]) -> List<Point> {
   var points = List<Point>()
-  for i, stop in curve.stops {
-    next = curve.stops.get(i + 1)?.cutoff else curve.axis.high
-    height = height_of(stop.tally)
-    points.push(frame.at(curve.axis.fraction(stop.cutoff), height))
-    points.push(frame.at(curve.axis.fraction(next), height))
+  for i, stop in stops {
+    next = stops.get(i + 1)?.cutoff else @axis.high
+    points.extend([@point(stop), @point(Stop { ..stop, cutoff: next })])
   }
 
   points
@@ -108,6 +110,7 @@ pub fn roc_graph(curve: Curve, prices: Prices, cutoff: Cutoff, frame: Frame) -> 
     line: curve.stops.map(stop => roc_point(stop.tally, frame)),
     gate: roc_point(here, frame),
     cheapest: roc_point(curve.cheapest(prices).tally, frame),
+    tied: curve.tied_for_cheapest(prices).map(stop => roc_point(stop.tally, frame)),
   }
 }
 

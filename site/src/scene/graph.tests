@@ -36,6 +36,7 @@ test "the mark is on the chart, and no part of the curve is below it" (
   graph = cost_graph(all_stops, any_prices, 50.0, frame, is_close_up)
   expect frame.top() <= graph.cheapest.y <= frame.bottom()
   expect graph.line.has(graph.cheapest)
+  expect graph.tied.all(point => point.y == graph.cheapest.y and point.x < graph.cheapest.x)
   expect graph.line.all(point => point.y <= graph.cheapest.y)
 }
 

@@ -73,10 +73,13 @@ view Bill() {
 view Advice() {
   live lowest = bench.prices.total(bench.cheapest.tally)
   live saving = bench.prices.total(bench.tally) - @lowest
+  live is_tied = not bench.curve.tied_for_cheapest(bench.prices).is_empty()
 
   <div class="advice">
     <p>
-      <b>"Cheapest: cutoff {score.text(bench.cheapest.cutoff)}, for {dollars(@lowest)}"</b>
+      <b>
+        "{if @is_tied { "Joint cheapest" } else { "Cheapest" }}: cutoff {score.text(bench.cheapest.cutoff)}, for {dollars(@lowest)}"
+      </b>
       <small>
         if @saving > 0 {
           "That’s {dollars(@saving)} less than here."

@@ -1,0 +1,72 @@
+// These read the scene's pixels, to check that it shows what the figures say.
+import test_tabs { BrowserTab, TestColor, css, open_tab, wait }
+
+import ./helpers { enter, open_still, paste_list, sluice_x }
+
+with test_tabs
+
+const canvas = css("#scene")
+
+fn mineral(color: TestColor) -> Str {
+  if color.r > 215 and color.g > 140 and color.b < 110 { return "gold" }
+  is_gray = (color.r - color.g).abs() < 8 and 10 < color.g - color.b < 45
+  if is_gray and color.g > 110 { "pyrite" } else { "" }
+}
+
+// The heaps that a line through the middle of the creek or the pan crosses, from left to right.
+fn crossed(tab: BrowserTab, is_pan: Bool) -> List<Text> {
+  box = tab.bounding_box(canvas)
+  top = (box.height * 0.38).round() + 24.0
+  middle = box.width * if is_pan { 0.75 } else { 0.25 }
+  var found = List<Text>()
+  for step in -9..=9 {
+    seen = mineral(tab.color_at(canvas, middle + F64(step) * 12.0, top + (box.height - top) * 0.51))
+    if not seen.is_empty() and not found.has(seen) { found.push(seen) }
+  }
+
+  found
+}
+
+test "each mineral is drawn in the pool that the gate sends it to" {
+  set_time_limit(120s)
+  tab = open_still()
+  tab.click("Your examples")
+  paste_list(tab, "95 gold\n70 pyrite\n30 gold\n5 pyrite")
+  wait(100ms)
+  expect crossed(tab, false) == ["pyrite", "gold"] and crossed(tab, true) == ["pyrite", "gold"]
+  enter(tab, "Cutoff", "70")
+  wait(100ms)
+  expect crossed(tab, true) == ["gold"]
+  enter(tab, "Cutoff", "29")
+  wait(100ms)
+  expect crossed(tab, false) == ["pyrite"]
+}
+
+test "the sluice shows a pebble at its score, and hides what it is while the heaps are mixed" {
+  tab = open_still()
+  tab.click("Your examples")
+  paste_list(tab, "95 gold\n5 pyrite")
+  wait(100ms)
+
+  // The gate parts the pebbles by 13 pixels each way.
+  y = (tab.bounding_box(canvas).height * 0.38).round() - 11.0
+  (low, high) = (sluice_x(tab, 0.05) - 13.0, sluice_x(tab, 0.95) + 13.0)
+  expect mineral(tab.color_at(canvas, low, y)) == "pyrite"
+  expect mineral(tab.color_at(canvas, high, y)) == "gold"
+  tab.click("Mix and hide")
+  wait(100ms)
+  (first, second) = (tab.color_at(canvas, low, y), tab.color_at(canvas, high, y))
+  expect first.r > 180 and (first.r - second.r).abs() < 12 and (first.b - second.b).abs() < 12
+}
+
+test "with motion, the pebbles end up in the same places" {
+  set_time_limit(120s)
+  tab = open_tab("/")
+  tab.set_frame_rate(10)
+  tab.click("Your examples")
+  paste_list(tab, "95 gold\n70 pyrite\n5 pyrite")
+  wait(300ms)
+  enter(tab, "Cutoff", "70")
+  wait(3s)
+  expect crossed(tab, false) == ["pyrite"] and crossed(tab, true) == ["gold"]
+}
