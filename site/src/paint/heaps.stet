@@ -15,9 +15,6 @@ pub fn paint(pen: Pen, stones: Stones, layout: Layout, motion: Motion) {
       if grain.trip < 0.0 { continue }
       stones.stamp(pen, drift.heap.is_gold, motion.truth, i, grain.at, grain.radius)
     }
-
-    // Until the truth is out, the pyrite has to glitter as well as the gold does.
-    if drift.heap.is_gold or motion.truth == 0.0 { glitter(pen, drift, motion.clock) }
   }
 
   pen.global_alpha = motion.truth.powi(4)
@@ -26,6 +23,13 @@ pub fn paint(pen: Pen, stones: Stones, layout: Layout, motion: Motion) {
   }
 
   pen.global_alpha = 1
+}
+
+pub fn paint_glitter(pen: Pen, motion: Motion) {
+  for drift in motion.drifts {
+    // Until the truth is out, the pyrite has to glitter as well as the gold does.
+    if drift.heap.is_gold or motion.truth == 0.0 { glitter(pen, drift, motion.clock) }
+  }
 }
 
 // Each pebble catches the light for a moment, once in every few seconds.

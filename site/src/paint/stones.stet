@@ -19,23 +19,33 @@ table Mineral | corners: Int | light: Str | body: Str | dark: Str {
   unknown     | 6            | "#f7ecc0"  | "#cbb46a" | "#7c6a35"
 }
 
-pub type Stones { sheet: HTMLCanvasElement }
+// Shrinking a picture by much is either slow or grainy, so each sheet is half the size of the last.
+data Sheet { cell: Int, canvas: HTMLCanvasElement }
+
+pub type Stones { sheets: List<Sheet>, pixel_ratio: F64 }
 
 pub fn Stones.new() -> Stones {
-  sheet = document.create_element("canvas")
-  sheet.width = cell * variants
-  sheet.height = cell * Mineral.all.size
-  pen = sheet.get_context("2d") else panic("a canvas has a 2D context")
+  sheets = [cell, cell / 2, cell / 4, cell / 8].map(size => Sheet(size))
+  Stones { sheets, pixel_ratio: window.device_pixel_ratio }
+}
+
+fn Sheet.new(size: Int) -> Sheet {
+  canvas = document.create_element("canvas")
+  canvas.width = size * variants
+  canvas.height = size * Mineral.all.size
+  pen = canvas.get_context("2d") else panic("a canvas has a 2D context")
   pen.line_join = :round
+  scale = F64(size) / F64(cell)
   var rng = random.new(1849)
   for mineral in Mineral.all {
     for variant in 0..variants {
-      pen.set_transform(1, 0, 0, 1, variant * cell + cell / 2, Int(mineral) * cell + cell / 2)
+      (x, y) = (variant * size + size / 2, Int(mineral) * size + size / 2)
+      pen.set_transform(scale, 0, 0, scale, x, y)
       carve(pen, mineral, outline(mineral.corners, edit rng))
     }
   }
 
-  Stones { sheet }
+  Sheet { cell: size, canvas }
 }
 
 fn outline(corners: Int, edit rng: random.Rng) -> List<Point> {
@@ -93,7 +103,8 @@ pub fn Stones.stamp(
 
 fn Stones.copy_cell(self, pen: Pen, mineral: Mineral, number: Int, at: Point, radius: F64) {
   size = F64(cell) * radius / stone_radius
-  (left, top) = (number % variants * cell, Int(mineral) * cell)
+  sheet = @sheets[@sheets.find_last_where(it => F64(it.cell) >= size * @pixel_ratio) else 0]
+  (left, top) = (number % variants * sheet.cell, Int(mineral) * sheet.cell)
   (x, y) = (at.x - size / 2.0, at.y - size / 2.0)
-  pen.draw_image(@sheet, left, top, cell, cell, x, y, size, size)
+  pen.draw_image(sheet.canvas, left, top, sheet.cell, sheet.cell, x, y, size, size)
 }

@@ -23,11 +23,7 @@ pub fn Motion.at_rest(plan: Plan) -> Motion {
     Drift { heap: pile.heap, outline: pile.outline, grains }
   })
 
-  Motion {
-    drifts,
-    gate_x: plan.x_of(plan.cutoff),
-    truth: if plan.is_separated { 1.0 } else { 0.0 },
-  }
+  Motion { drifts, gate_x: plan.x_of(plan.cutoff), truth: truth_in(plan) }
 }
 
 pub fn Motion.unwashed(plan: Plan) -> Motion {
@@ -38,13 +34,41 @@ pub fn Motion.unwashed(plan: Plan) -> Motion {
 
 pub fn Motion.advance(edit self, plan: Plan, seconds: F64) {
   @clock += seconds
-  @truth = (@truth + seconds * if plan.is_separated { 2.0 } else { -2.0 }).clamp(0.0, 1.0)
+
+  // The truth is hidden quickly, so that setting a riddle doesn't flash its answer.
+  @truth = (@truth + seconds * if plan.is_separated { 2.0 } else { -10.0 }).clamp(0.0, 1.0)
 
   // The gate has to arrive exactly, since the side that a pebble is drawn on depends on it.
   goal = plan.x_of(plan.cutoff)
   @gate_x = if @gate_x.is_near(goal, 0.5) { goal } else { mix(@gate_x, goal, ease(seconds, 22.0)) }
 
   for i, pile in plan.piles { @drifts[i].advance(pile, plan, seconds) }
+}
+
+// Whether what's left of the motion is too small to see.
+pub fn Motion.has_reached(self, plan: Plan) -> Bool {
+  if @gate_x != plan.x_of(plan.cutoff) or @truth != truth_in(plan) { return false }
+  for i, pile in plan.piles {
+    if not @drifts[i].has_reached(pile) { return false }
+  }
+
+  true
+}
+
+fn Drift.has_reached(self, pile: Pile) -> Bool {
+  if @grains.size != pile.spots.size { return false }
+  for i, spot in pile.spots {
+    grain = @grains[i]
+    is_there = grain.at.distance(spot.at) < 0.2 and grain.radius.is_near(spot.radius, 0.2)
+    if grain.trip < 1.0 or not is_there { return false }
+  }
+
+  @outline.edge(0.0).distance(pile.outline.edge(0.0)) < 0.2
+    and @outline.rx.is_near(pile.outline.rx, 0.2)
+}
+
+fn truth_in(plan: Plan) -> F64 {
+  if plan.is_separated { 1.0 } else { 0.0 }
 }
 
 // The share of a remaining distance to cover in a frame, which is right at any frame rate.

@@ -17,6 +17,7 @@ fn plan_for(cutoff: Cutoff, is_separated: Bool) -> Plan {
 test "a pebble that the gate lets through sets off from its place in the sluice" {
   var motion = Motion.at_rest(plan_for(50.0, true))
   lowered = plan_for(45.0, true)
+  expect not motion.has_reached(lowered)
   motion.advance(lowered, 0.001)
   expect motion.drifts.map(drift => drift.grains.size) == [3, 1, 3, 3]
   expect motion.drifts[2].grains[2].at.x.is_near(lowered.x_of(50.0), 1.0)
@@ -37,6 +38,7 @@ test "however it's interrupted, no pebble is lost and the scene comes to rest as
 
   for _ in 0..60 { motion.advance(plan, 0.05) }
   rest = Motion.at_rest(plan)
+  expect motion.has_reached(plan) and rest.has_reached(plan)
   expect motion.gate_x == rest.gate_x and motion.truth == rest.truth
   for i, pile in plan.piles {
     for j, spot in pile.spots { expect motion.drifts[i].grains[j].at.distance(spot.at) < 0.1 }
