@@ -15,6 +15,7 @@ live saved = storage.slot("examples", Notebook {}, on.outside_change: @past.clea
 
 pub live entries: List<Example> = @saved.value.examples
 pub live is_full = @entries.size >= max_pebbles
+pub live is_unreadable = @saved.is_unreadable
 pub live can_undo = @past.can_undo()
 
 pub fn replace_all(examples: List<Example>) {

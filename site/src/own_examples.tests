@@ -84,6 +84,7 @@ test "saved examples that can't be read don't stop the page" {
   tab.store(:local, "examples", `{"examples": [{"score": 1e30, "is_gold": true}]}`)
   tab.reload()
   tab.click("Your examples")
+  expect tab.is_visible("The examples that were saved in this browser couldn’t be read.")
   add_example(tab, "80", "Gold")
   expect tab.texts(css(".sum")) == ["0 + 0 + 0 + 1 = 1 pebble"]
 }
@@ -180,4 +181,13 @@ test "a download has each example once, however rare the gold has been made" {
   tab.click("Download")
   expect tab.downloads().map(file => file.text())
     == ["\u{feff}name,score,answer\nRing,90,gold\nChain,60,gold\nCap,60,pyrite\nNail,5,pyrite\n"]
+}
+
+test "examples can still be washed when the browser has no room to save them" {
+  tab = open_still()
+  tab.set_storage_full(true)
+  tab.click("Your examples")
+  tab.click("Load a sample")
+  expect heaps(tab) == "11 1 5 5"
+  expect tab.has_text(css("body"), "couldn't be saved")
 }

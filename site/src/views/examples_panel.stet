@@ -93,6 +93,9 @@ pub view Invitation() {
     <p>
       "Each example needs a score and a true answer. Call the thing that you’re looking for gold, and the rest pyrite."
     </p>
+    if notebook.is_unreadable {
+      <p class="problem">"The examples that were saved in this browser couldn’t be read."</p>
+    }
     <div class="buttons">
       <button class="primary" on.click={bench.start_over_with(beach.finds)}>"Load a sample"</button>
       <button on.click={list_dialog.open()}>"Paste a list"</button>

@@ -60,6 +60,7 @@ pub view GateSlider(label: Str, left: F64, right: F64, ...div) {
     on.pointermove={follow(event)}
     on.pointerup={release(event)}
     on.pointercancel={if @drag?.pointer == some(event.id) { put_back() }}
+    on.lostpointercapture={if @drag?.pointer == some(event.id) { @drag = none }}
     on.keydown={press(event)}
     ...
   ></div>
