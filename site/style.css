@@ -373,7 +373,7 @@ main {
   .heap dt { font-size: 0.72rem; }
   .heap small { font-size: 0.64rem; }
   .heap dd { font-size: 1.25rem; }
-  .cutoff input { width: 4rem; }
+  .cutoff input { width: 4.6rem; padding-inline: 2px; }
   .sum { order: 1; flex-basis: 100%; text-align: center; }
   .lessons ol, .explanation { grid-template-columns: 1fr; }
 }

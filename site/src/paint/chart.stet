@@ -5,7 +5,7 @@ import math { pi }
 import ../scene/graph { Graph }
 import ../scene/shapes { Oval, Point }
 import ./drawing {
-  Pen, fill, label_stride, line, set_font, stroke, tag, trace_oval, trace_path, write,
+  Pen, fill, label_stride, line, set_font, stroke, tag, trace_oval, trace_path, write, write_tick,
 }
 
 const faint = "#a9b5ab"
@@ -34,12 +34,8 @@ fn axes(pen: Pen, graph: Graph) {
   stride = label_stride(pen, graph.across.map(tick => tick.label), frame.right() - frame.left())
   for i, tick in graph.across {
     if i % stride != 0 { continue }
-    write(
-      pen,
-      tick.label,
-      Point { ..frame.at(tick.fraction, 0.0), y: frame.bottom() + 13.0 },
-      faint,
-    )
+    at = Point { ..frame.at(tick.fraction, 0.0), y: frame.bottom() + 13.0 }
+    write_tick(pen, tick.label, at, faint, frame.width)
   }
 
   write(pen, graph.across_title, Point { ..frame.at(0.5, 0.0), y: frame.bottom() + 28.0 }, faint)

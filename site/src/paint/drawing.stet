@@ -64,6 +64,12 @@ pub fn write(pen: Pen, text: Str, at: Point, color: Str, align: CanvasTextAlign 
   pen.fill_text(text, at.x, at.y)
 }
 
+// A number that's cut off reads as another, so this slides one in from the canvas's edges.
+pub fn write_tick(pen: Pen, text: Str, at: Point, color: Str, canvas_width: F64) {
+  half = pen.measure_text(text).width / 2.0 + 2.0
+  write(pen, text, Point { ..at, x: max(half, min(at.x, canvas_width - half)) }, color)
+}
+
 // Writes on a colored pill, which is kept between two x's. Returns the pill's left and right ends.
 pub fn tag(pen: Pen, text: Str, at: Point, color: Str, between: (F64, F64)) -> ignorable (
   F64,

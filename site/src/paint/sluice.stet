@@ -7,7 +7,7 @@ import ../scene/lineup { Lineup }
 import ../scene/motion { Motion }
 import ../scene/plan { Plan }
 import ../scene/shapes { Point }
-import ./drawing { Pen, gradient, label_stride, line, set_font, tag, write }
+import ./drawing { Pen, gradient, label_stride, line, set_font, tag, write, write_tick }
 import ./stones { Stones }
 
 pub fn paint(pen: Pen, stones: Stones, plan: Plan, motion: Motion) {
@@ -45,7 +45,7 @@ fn scale(pen: Pen, plan: Plan, gate_x: F64) {
     x = plan.lineup.parted(plan.x_of(tick), gate_x)
     line(pen, Point { x, y: floor + 1.0 }, Point { x, y: floor + 5.0 }, "#f6e3bd", 1.0)
     if i % stride == 0 {
-      write(pen, score.text(tick), Point { x, y: floor + 15.0 }, "#fff1d4")
+      write_tick(pen, score.text(tick), Point { x, y: floor + 15.0 }, "#fff1d4", plan.layout.width)
     }
   }
 }
