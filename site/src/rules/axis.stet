@@ -24,11 +24,7 @@ pub fn round_up(number: Int) -> Int {
   claim result >= max(number, 1)
 
   var power = 1
-  while power * 5 < number {
-    invariant power >= 1
-
-    power *= 10
-  }
+  while power * 5 < number { power *= 10 }
 
   if number <= power { power } else if number <= power * 2 { power * 2 } else { power * 5 }
 }

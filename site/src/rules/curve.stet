@@ -44,7 +44,6 @@ pub fn Curve.new(take pebbles: List<Pebble>, axis: Axis) -> Curve {
   for at, pebble in sorted {
     invariant stops.size > 0
       and every later in sorted[at..] { stops[stops.size - 1].cutoff <= later.score }
-    invariant every i in 1..stops.size { stops[i - 1].cutoff < stops[i].cutoff }
 
     if pebble.score == stops[stops.size - 1].cutoff { continue }
     stops.push(Stop { cutoff: pebble.score, tally: wash(pebbles, pebble.score) })
@@ -62,6 +61,8 @@ pub fn Curve.stop_at(self, cutoff: Cutoff) -> Stop {
   var nearest = @stops[0]
   for at, stop in @stops {
     invariant @stops.has(nearest) and nearest.cutoff <= max(cutoff, @axis.low)
+
+    // None of the stops so far lies between the nearest and the cutoff.
     invariant every seen in @stops[..at] { not (nearest.cutoff < seen.cutoff <= cutoff) }
 
     if nearest.cutoff < stop.cutoff <= cutoff { nearest = stop }
@@ -87,11 +88,14 @@ pub fn Curve.cheapest(self, prices: Prices) -> Stop {
   var best = @stops[0]
   for at, stop in @stops {
     invariant @stops.has(best)
+
+    // None of the stops so far is cheaper than the best.
     invariant every seen in @stops[..at] { prices.total(best.tally) <= prices.total(seen.tally) }
 
     if prices.total(stop.tally) <= prices.total(best.tally) { best = stop }
   }
 
+  // Any other cutoff costs the same as the stop whose step it's on.
   prove every cutoff: Cutoff {
     prices.total(best.tally) <= prices.total(@stop_at(cutoff).tally)
   }
