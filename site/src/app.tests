@@ -94,7 +94,10 @@ test "a typed cutoff is kept on the scale, and one that isn't a number is turned
 
 test "mixing the heaps hides what's in them, and separating them shows it again" {
   tab = open_still()
+  bar = css(".rate-precision .bar span")
+  expect tab.attribute(bar, "style")?.contains("32.14") == some(true)
   tab.click("Mix and hide")
+  expect tab.attribute(bar, "style")?.contains(" 0%") == some(true)
   expect heaps(tab) == "? ? ? ?" and rates(tab) == "? ? ?"
   expect verdict(tab) == "140 pebbles glitter in the pan. How many are really gold?"
   expect tab.texts(css(".sum")) == ["? + ? + ? + ? = 1,000 pebbles"]

@@ -79,6 +79,19 @@ test "the curve marks the cheapest cutoff at its cost, and follows the prices" {
   expect tab.color_at(chart, 52.0 + across * 0.6, bottom - up * 0.9).a == 0
 }
 
+test "the close-up magnifies the valley" {
+  tab = open_still()
+  box = tab.bounding_box(chart)
+
+  // Missing all the gold costs $250, which is a quarter of the whole chart and above the close-up.
+  (x, y) = (52.0 + (box.width - 66.0) * 0.95, 10.0 + (box.height - 46.0) * 0.1)
+  wait(100ms)
+  expect tab.color_at(chart, x, y).a == 0
+  tab.click("Close-up")
+  wait(100ms)
+  expect tab.color_at(chart, x, y).r > 240
+}
+
 test "the gate can be dragged along the cost curve, but not along the ROC curve" {
   tab = open_still()
   slider = css(".chart .gate-slider")

@@ -92,6 +92,7 @@ test "saved examples that can't be read don't stop the page" {
 test "a pasted list replaces the examples, on its own scale, and can be undone" {
   tab = open_examples()
   enter(tab, "Cutoff", "70")
+  tab.type("Make gold rarer", "3")
   paste_list(tab, "0.9\t1\n0.8\t0\n0.7\t0\n0.1\t0")
 
   // The new axis runs from 0 to 0.9.

@@ -42,6 +42,31 @@ test "each mineral is drawn in the pool that the gate sends it to" {
   expect crossed(tab, false) == ["pyrite"]
 }
 
+// Whether there's a label in the color of mistakes, above the middle of the pan.
+fn is_pan_flagged(tab: BrowserTab) -> Bool {
+  box = tab.bounding_box(canvas)
+  top = (box.height * 0.38).round() + 24.0
+  colors = List.filled_by(
+    12,
+    i => tab.color_at(canvas, box.width * 0.75, (top + box.height) / 2.0 - 30.0 - F64(i) * 4.0),
+  )
+  colors.any(color => (color.r, color.g, color.b) == (255, 143, 120))
+}
+
+test "a heap is flagged only if it's a mistake, and only once the heaps are separated" {
+  tab = open_still()
+  tab.click("Your examples")
+  paste_list(tab, "95 gold\n5 pyrite")
+  wait(100ms)
+  expect not is_pan_flagged(tab)
+  paste_list(tab, "95 pyrite\n5 gold")
+  wait(100ms)
+  expect is_pan_flagged(tab)
+  tab.click("Mix and hide")
+  wait(100ms)
+  expect not is_pan_flagged(tab)
+}
+
 test "the sluice shows a pebble at its score, and hides what it is while the heaps are mixed" {
   tab = open_still()
   tab.click("Your examples")
