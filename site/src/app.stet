@@ -3,14 +3,14 @@ import widgets/toasts
 import ./bench
 import ./views/costs_panel { CostsPanel }
 import ./views/examples_table { ExamplesTable }
-import ./views/source_panel { SourcePanel }
-import ./views/verdict { Verdict }
 import ./views/gate { CutoffField }
 import ./views/lessons { Explanation, Lessons }
 import ./views/list_dialog { ListDialog }
 import ./views/masthead { Masthead }
 import ./views/scene { Scene }
+import ./views/source_panel { SourcePanel }
 import ./views/tally { HeapSum, Heaps, SeparateButton }
+import ./views/verdict { Verdict }
 
 view Page() {
   <main class="dark">
@@ -25,7 +25,8 @@ view Page() {
       <div class="panels">
         <section class="panel" aria-label="Pebbles"><SourcePanel/></section>
         <section class="panel" aria-label="Costs">
-          <h2>"What a mistake costs"</h2><CostsPanel/>
+          <h2>"What a mistake costs"</h2>
+          <CostsPanel/>
         </section>
       </div>
     </div>

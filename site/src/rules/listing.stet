@@ -25,19 +25,24 @@ pub fn read(text: Str) -> List<Example> {
   claim if succeeds { result.size <= max_pebbles }
 
   var found = List<Example>(), is_first = true
-  for index, line in (text.strip_prefix("\u{feff}") else text)
-      .replace("\r\n", "\n")
-      .replace("\r", "\n")
-      .lines() {
+  for index, line in lines_of(text) {
     number = index + 1
     cells = cells_of(line) else fail BadLine { number, fault: :bad_shape }
     if cells.all(cell => cell.is_empty()) { continue }
-    if replace(edit is_first, false) and is_heading(cells) { continue }
+    is_skipped = is_first and is_heading(cells)
+    is_first = false
+    if is_skipped { continue }
     if found.size == max_pebbles { fail BadLine { number, fault: :over_limit } }
     found.push(example_from(cells) catch fault { fail BadLine { number, fault } })
   }
 
   found
+}
+
+// Spreadsheets may begin a file with a byte-order mark, and end its lines in any of three ways.
+fn lines_of(text: Str) -> List<Text> {
+  unmarked = text.strip_prefix("\u{feff}") else text
+  unmarked.replace("\r\n", "\n").replace("\r", "\n").lines().map(line => Text(line))
 }
 
 // A name or a score may have a comma in it, but an answer can't, so a line's last separator is the

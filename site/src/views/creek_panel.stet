@@ -2,7 +2,8 @@
 import icons { Icon }
 
 import ../bench
-import ../rules/creek { Creek, scoop_size }
+import ../rules/creek { Creek, middle, scoop_size }
+import ../rules/score
 import ./ladder { Ladder }
 
 const nugget_rungs = [1, 2, 5, 10, 20, 30, 50, 70, 100, 150, 200, 300, 400, 500]
@@ -31,7 +32,9 @@ pub view CreekPanel() {
   </div>
   <div class="dial">
     <label for="skill">"Detector’s skill"</label>
-    <output for="skill">"{@skill}% " <small>"right with the gate at 50"</small></output>
+    <output for="skill">
+      "{@skill}% " <small>"right with the gate at {score.text(middle)}"</small>
+    </output>
     <input id="skill" type="range" min="50" max="99" value={@skill} on.input={set_skill(value)}/>
   </div>
   <div class="segmented" role="group" aria-label="Scoop">
