@@ -34,6 +34,9 @@ pub type Curve {
   claim every pebble in @pebbles {
     any stop in @stops { stop.cutoff == pebble.score }
   }
+  claim every stop in @stops {
+    stop.cutoff == @axis.low or any pebble in @pebbles { pebble.score == stop.cutoff }
+  }
 
 pub fn Curve.new(take pebbles: List<Pebble>, axis: Axis) -> Curve {
   require pebbles.all(pebble => axis.low < pebble.score <= axis.high)
@@ -57,6 +60,10 @@ pub fn Curve.stop_at(self, cutoff: Cutoff) -> Stop {
   // The curve leaves no cutoff out.
   claim result.tally == wash(@pebbles, cutoff)
   claim @stops.has(result)
+
+  // It's the last stop at or below the cutoff, or the first if the cutoff is off the low end.
+  claim result.cutoff <= max(cutoff, @axis.low)
+  claim every stop in @stops { not (result.cutoff < stop.cutoff <= cutoff) }
 
   var nearest = @stops[0]
   for at, stop in @stops {
@@ -84,6 +91,22 @@ pub fn Curve.cheapest(self, prices: Prices) -> Stop {
 
   // The gate can be put there, so the advice is never out of reach.
   claim @axis.low <= result.cutoff <= @axis.high
+  claim @stops.has(result)
+
+  // It's the highest of those that tie: at any higher stop, and so at any higher score, it costs
+  // more.
+  claim every stop in @stops {
+    if stop.cutoff > result.cutoff { prices.total(stop.tally) > prices.total(result.tally) }
+  }
+
+  // No cutoff that's as cheap would keep out a pebble that this one lets into the pan.
+  claim every cutoff: Cutoff {
+    if prices.total(wash(@pebbles, cutoff)) == prices.total(result.tally) {
+      every pebble in @pebbles {
+        if pebble.score > result.cutoff { pebble.score > cutoff }
+      }
+    }
+  }
 
   var best = @stops[0]
   for at, stop in @stops {
@@ -91,6 +114,13 @@ pub fn Curve.cheapest(self, prices: Prices) -> Stop {
 
     // None of the stops so far is cheaper than the best.
     invariant every seen in @stops[..at] { prices.total(best.tally) <= prices.total(seen.tally) }
+
+    // Nor is a higher one as cheap.
+    invariant every seen in @stops[..at] {
+      if seen.cutoff > best.cutoff { prices.total(best.tally) < prices.total(seen.tally) }
+    }
+
+    invariant every later in @stops[at..] { best.cutoff <= later.cutoff }
 
     if prices.total(stop.tally) <= prices.total(best.tally) { best = stop }
   }
@@ -100,13 +130,44 @@ pub fn Curve.cheapest(self, prices: Prices) -> Stop {
     prices.total(best.tally) <= prices.total(@stop_at(cutoff).tally)
   }
 
+  prove every cutoff: Cutoff {
+    if prices.total(wash(@pebbles, cutoff)) == prices.total(best.tally) {
+      @stop_at(cutoff).cutoff <= best.cutoff
+    }
+  }
+
   best
 }
 
 // The other stops that cost as little as the one that's recommended.
 pub fn Curve.tied_for_cheapest(self, prices: Prices) -> List<Stop> {
+  spec recommended = @cheapest(prices)
+  spec lowest = prices.total(recommended.tally)
+
+  // Each one is a real tie, and is listed once.
+  claim every stop in result {
+    @stops.has(stop)
+      and prices.total(wash(@pebbles, stop.cutoff)) == lowest
+      and stop.cutoff < recommended.cutoff
+  }
+
+  claim every i in 1..result.size { result[i - 1].cutoff < result[i].cutoff }
+
+  // None is left out. Any cutoff that's as cheap is on the recommended step, or on one of these.
+  claim every cutoff: Cutoff {
+    if prices.total(wash(@pebbles, cutoff)) == lowest {
+      @stop_at(cutoff) == recommended or result.has(@stop_at(cutoff))
+    }
+  }
+
   best = @cheapest(prices)
-  @stops.filter(stop => stop != best and prices.total(stop.tally) == prices.total(best.tally))
+  tied =
+    @stops.filter(stop => stop != best and prices.total(stop.tally) == prices.total(best.tally))
+  prove every stop in @stops {
+    if prices.total(stop.tally) == lowest { stop == best or tied.has(stop) }
+  }
+
+  tied
 }
 
 // The nearest higher cutoff that takes something out of the pan.
