@@ -3,7 +3,7 @@
 import ./notebook
 import ./rules/creek { Creek, scale }
 import ./rules/curve { Curve, Prices }
-import ./rules/examples { Example, axis_for, dilute, most_copies }
+import ./rules/examples { Example, axis_for, copies_that_fit, dilute }
 import ./rules/lessons { Lesson }
 import ./rules/score { Cutoff }
 import ./rules/wash { wash }
@@ -25,7 +25,7 @@ pub var is_separated = true
 var gates = Map<Source, Cutoff>()
 var wanted_copies: Size = 1
 
-pub live copies: Size = min(@wanted_copies, most_copies(notebook.entries))
+pub live copies: Size = copies_that_fit(notebook.entries, @wanted_copies)
 
 pub live curve = match @source {
   :generated => Curve(@creek.scoop(), scale)

@@ -136,6 +136,18 @@ test "the longest list is washed, and then no more can be added" {
   expect tab.texts(role(:alert)) == ["The sluice holds 2,000 examples at most."]
 }
 
+test "the pyrite is repeated fewer times once another piece would overfill the sluice" {
+  set_time_limit(120s)
+  tab = open_still()
+  tab.click("Your examples")
+  paste_list(tab, "90 gold\n" + "10 pyrite\n".repeat(19))
+  tab.type("Make gold rarer", "11")
+  expect tab.texts(css(".dial output")) == ["each pyrite × 100, so 1 in 1,901"]
+  add_example(tab, "20", "Pyrite")
+  expect tab.texts(css(".dial output")) == ["each pyrite × 99, so 1 in 1,981"]
+  expect heaps(tab) == "1,980 0 0 1"
+}
+
 fn rows(tab: BrowserTab) -> List<Text> {
   cells = tab.texts(css(".examples tbody td")).filter(cell => not cell.is_empty())
   cells.chunks(4).map(row => row.join(" | "))

@@ -14,9 +14,14 @@ pub Example is Json
 
 pub fn Example.pebble(self) -> Pebble { Pebble { score: @score, is_gold: @is_gold } }
 
+spec fn diluted_size(examples: [Example], copies: Int) -> Int {
+  examples.count(it => it.is_gold) + copies * examples.count(it => not it.is_gold)
+}
+
 // Makes gold rarer by repeating each piece of pyrite. Unlike dropping nuggets, that leaves the
 // test's own rates exactly as they were.
 pub fn dilute(examples: [Example], copies: Size) -> List<Pebble> {
+  claim result.size == diluted_size(examples, copies)
   claim every cutoff: Cutoff {
     wash(result, cutoff).found == examples.count(it => it.is_gold and it.score > cutoff)
       and wash(result, cutoff).missed == examples.count(it => it.is_gold and it.score <= cutoff)
@@ -36,10 +41,27 @@ pub fn dilute(examples: [Example], copies: Size) -> List<Pebble> {
 
 pub fn most_copies(examples: [Example]) -> Size {
   claim result >= 1
+  claim if examples.size <= max_pebbles { diluted_size(examples, result) <= max_pebbles }
+
+  // One more copy wouldn't fit, unless there's no pyrite to copy.
+  claim examples.all(it => it.is_gold) or diluted_size(examples, result + 1) > max_pebbles
 
   gold = examples.count(example => example.is_gold)
   pyrite = examples.size - gold
   if pyrite == 0 { 1 } else { max((max_pebbles - gold) / pyrite, 1) }
+}
+
+// A wish for more copies can outlast the list that had room for them.
+pub fn copies_that_fit(examples: [Example], wanted: Size) -> Size {
+  claim if examples.size <= max_pebbles { dilute(examples, result).size <= max_pebbles }
+
+  // No example is dropped, and a wish that fits is granted.
+  claim 1 <= result <= max(wanted, 1)
+  claim if wanted >= 1 and diluted_size(examples, wanted) <= max_pebbles {
+    result == wanted or examples.all(it => it.is_gold)
+  }
+
+  wanted.clamp(1, most_copies(examples))
 }
 
 pub fn axis_for(pebbles: [Pebble]) -> Axis {
