@@ -4,12 +4,19 @@ import ../rules/wash { Pebble }
 import ./layout { Layout }
 import ./shapes { Point }
 
-pub data Marker { pebble: Pebble, at: Point }
+// `number` is a pebble's place in the lineup, and tells it from others that have the same score.
+pub data Marker { number: Size, pebble: Pebble, at: Point }
 
 // The markers are in order of score.
-pub data Lineup { markers: List<Marker>, radius: F64 }
+pub type Lineup { pub readonly markers: List<Marker>, pub readonly radius: F64 }
+  claim every i, marker in @markers { marker.number == i }
+
+pub spec fn Lineup.pebbles(self) -> [Pebble] { @markers.map(marker => marker.pebble) }
 
 pub fn Lineup.new(pebbles: [Pebble], axis: Axis, layout: Layout) -> Lineup {
+  // No pebble is left out, and none stands twice.
+  claim is_permutation(result.pebbles(), pebbles)
+
   radius = layout.track() / (F64(pebbles.size).sqrt() * 7.0).clamp(72.0, 204.0)
 
   // Gold is heavy, so among equal scores it lies at the bottom, where a few nuggets can be seen.
@@ -20,7 +27,11 @@ pub fn Lineup.new(pebbles: [Pebble], axis: Axis, layout: Layout) -> Lineup {
   headroom = lowest - layout.top() - radius - 6.0
   rise = min(radius * 1.9, headroom / F64(max(levels.max() else 0, 1)))
   markers = List.filled_by(sorted.size, i => {
-    Marker { pebble: sorted[i], at: Point { x: xs[i], y: lowest - rise * F64(levels[i]) } }
+    Marker {
+      number: i,
+      pebble: sorted[i],
+      at: Point { x: xs[i], y: lowest - rise * F64(levels[i]) },
+    }
   })
 
   Lineup { markers, radius }

@@ -1,7 +1,7 @@
 // Where the washed pebbles lie: in two heaps while they're mixed, and in four once they're
 // separated.
 import ../rules/score { Cutoff }
-import ../rules/wash { Heap, heap_of }
+import ../rules/wash { Heap, heap_of, wash }
 import ./layout { Layout }
 import ./lineup { Lineup, Marker }
 import ./shapes { Oval, Point }
@@ -12,8 +12,8 @@ const slant = 0.84
 // Seeds in a sunflower are this many radians apart, and they pack evenly however many there are.
 const golden_angle = 2.399963229728653
 
-// `source` is the pebble's place in the sluice, from which it's washed.
-pub data Spot { at: Point, radius: F64, source: Point }
+// `number` says which of the lineup's pebbles lies here, and `source` is where it's washed from.
+pub data Spot { number: Size, at: Point, radius: F64, source: Point }
 pub data Pile { heap: Heap, outline: Oval, spots: List<Spot> }
 
 // A spiral of pebbles, whose first is in the middle.
@@ -26,10 +26,11 @@ fn Spiral.outline(self) -> Oval {
   Oval { x: @x, y: @y, rx, ry: rx * slant + @spacing * 0.2 }
 }
 
-fn Spiral.spot(self, place: Int, source: Point) -> Spot {
+fn Spiral.spot(self, place: Int, marker: Marker) -> Spot {
   distance = if @count == 1 { 0.0 } else { @spacing * (F64(place) + 0.5).sqrt() }
   ring = Oval { x: @x, y: @y, rx: distance, ry: distance * slant }
-  Spot { at: ring.edge(F64(place) * golden_angle), radius: @spacing * 0.86, source }
+  at = ring.edge(F64(place) * golden_angle)
+  Spot { number: marker.number, at, radius: @spacing * 0.86, source: marker.at }
 }
 
 // Sets spirals side by side in a bed, with the largest pebbles that fit.
@@ -56,6 +57,41 @@ fn side_by_side(counts: [Int], bed: Oval, spacing: F64) -> List<Spiral> {
 
 // There's a pile for each heap, in the order of `Heap.all`. Mixed piles share a spiral.
 pub fn arrange(lineup: Lineup, cutoff: Cutoff, layout: Layout, is_separated: Bool) -> List<Pile> {
+  claim result.size == 4 and every i, pile in result { pile.heap == Heap.all[i] }
+
+  // Each pebble lies once in the pile of its own heap, and in no other.
+  claim every pile in result {
+    every marker in lineup.markers {
+      pile.spots.count(spot => spot.number == marker.number)
+        == Int(heap_of(marker.pebble, cutoff) == pile.heap)
+    }
+  }
+
+  // A pile has as many pebbles as the tally says, so it holds nothing else.
+  claim every pile in result {
+    pile.spots.size == wash(lineup.pebbles(), cutoff).of(pile.heap)
+  }
+
+  prove every heap: Heap {
+    lineup.markers.count(marker => heap_of(marker.pebble, cutoff) == heap)
+      == wash(lineup.pebbles(), cutoff).of(heap)
+  }
+
+  // Only one of the lineup's pebbles has any given number.
+  prove every heap: Heap {
+    every marker in lineup.markers {
+      lineup.markers.count(it => it.number == marker.number and heap_of(it.pebble, cutoff) == heap)
+        == Int(heap_of(marker.pebble, cutoff) == heap)
+    }
+  } by {
+    count_differs_at(
+      lineup.markers,
+      marker.number,
+      it => it.number == marker.number and heap_of(it.pebble, cutoff) == heap,
+      _ => false,
+    )
+  }
+
   // The scores nearest the gate lie outermost, so that moving it only disturbs the rim of a heap.
   fill(lineup.markers, cutoff, (:rejected, :missed), layout, is_separated)
     + fill(lineup.markers.reversed(), cutoff, (:false_finds, :found), layout, is_separated)
@@ -68,6 +104,19 @@ fn fill(
   layout: Layout,
   is_separated: Bool,
 ) -> List<Pile> {
+  require heaps.0 != heaps.1
+  claim result.size == 2 and result[0].heap == heaps.0 and result[1].heap == heaps.1
+  claim every pile in result {
+    pile.spots.size == markers.count(marker => heap_of(marker.pebble, cutoff) == pile.heap)
+  }
+
+  claim every pile in result {
+    every number: Size {
+      pile.spots.count(spot => spot.number == number)
+        == markers.count(it => it.number == number and heap_of(it.pebble, cutoff) == pile.heap)
+    }
+  }
+
   (left, right) = heaps
   lefts = markers.count(marker => heap_of(marker.pebble, cutoff) == left)
   rights = markers.count(marker => heap_of(marker.pebble, cutoff) == right)
@@ -82,7 +131,7 @@ fn fill(
     heap = heap_of(marker.pebble, cutoff)
     pile = piles.find_where(it => it.heap == heap) else continue
     spiral = if is_separated { pile } else { 0 }
-    piles[pile].spots.push(spirals[spiral].spot(placed[spiral], marker.at))
+    piles[pile].spots.push(spirals[spiral].spot(placed[spiral], marker))
     placed[spiral] += 1
   }
 
