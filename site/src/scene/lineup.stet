@@ -1,6 +1,7 @@
 // The pebbles in the sluice, each above its score. Those that would overlap are stacked.
 import ../rules/axis { Axis }
-import ../rules/wash { Pebble }
+import ../rules/score { Cutoff }
+import ../rules/wash { Pebble, wash }
 import ./layout { Layout }
 import ./shapes { Point }
 
@@ -16,6 +17,7 @@ pub spec fn Lineup.pebbles(self) -> [Pebble] { @markers.map(marker => marker.peb
 pub fn Lineup.new(pebbles: [Pebble], axis: Axis, layout: Layout) -> Lineup {
   // No pebble is left out, and none stands twice.
   claim is_permutation(result.pebbles(), pebbles)
+  claim every cutoff: Cutoff { wash(result.pebbles(), cutoff) == wash(pebbles, cutoff) }
 
   radius = layout.track() / (F64(pebbles.size).sqrt() * 7.0).clamp(72.0, 204.0)
 

@@ -10,16 +10,42 @@ const trip_seconds = 0.8
 // A crowd of pebbles sets off over this long, so that it pours and doesn't move as a block.
 const pour_seconds = 0.6
 
-// `trip` is below 0 while a pebble waits to set off, and reaches 1 when it has landed.
-pub data Grain { at: Point, radius: F64, trip: F64 }
+// `number` is the pebble's place in the lineup. `trip` is below 0 while it waits to set off, and
+// reaches 1 when it has landed.
+pub data Grain { number: Size, at: Point, radius: F64, trip: F64 }
 pub data Drift { heap: Heap, outline: Oval, grains: List<Grain> }
 
 // `truth` goes from 0, where all pebbles look alike, to 1, where each shows what it is.
-pub data Motion { drifts: List<Drift>, gate_x: F64, truth: F64, clock: F64 = 0.0 }
+pub type Motion {
+  pub readonly drifts: List<Drift>,
+  pub readonly gate_x: F64,
+  pub readonly truth: F64,
+  pub readonly clock: F64 = 0.0,
+}
+  claim @drifts.size == 4 and every i, drift in @drifts { drift.heap == Heap.all[i] }
+
+// Whether each drift has just the pebbles of its pile, wherever they've got to.
+pub spec fn Motion.carries(self, plan: Plan) -> Bool {
+  every i, pile in plan.piles { @drifts[i].carries(pile) }
+}
+
+spec fn Drift.carries(self, pile: Pile) -> Bool {
+  @heap == pile.heap
+    and @grains.size == pile.spots.size
+    and every i, spot in pile.spots { @grains[i].number == spot.number }
+}
 
 pub fn Motion.at_rest(plan: Plan) -> Motion {
+  claim result.carries(plan)
+
   drifts = plan.piles.map(pile => {
-    grains = pile.spots.map(spot => Grain { at: spot.at, radius: spot.radius, trip: 1.0 })
+    grains = pile.spots.map(spot => Grain {
+      number: spot.number,
+      at: spot.at,
+      radius: spot.radius,
+      trip: 1.0,
+    })
+
     Drift { heap: pile.heap, outline: pile.outline, grains }
   })
 
@@ -33,6 +59,9 @@ pub fn Motion.unwashed(plan: Plan) -> Motion {
 }
 
 pub fn Motion.advance(edit self, plan: Plan, seconds: F64) {
+  // One frame is enough for that, whatever was on its way before.
+  claim @carries(plan)
+
   @clock += seconds
 
   // The truth is hidden quickly, so that setting a riddle doesn't flash its answer.
@@ -75,6 +104,9 @@ fn truth_in(plan: Plan) -> F64 {
 fn ease(seconds: F64, rate: F64) -> F64 { 1.0 - (-rate * seconds).exp() }
 
 fn Drift.advance(edit self, pile: Pile, plan: Plan, seconds: F64) {
+  claim @heap == old @heap
+  claim if @heap == pile.heap { @carries(pile) }
+
   @match_size(pile, plan.lineup.radius)
   share = ease(seconds, 6.0)
   @outline = @outline.toward(pile.outline, share)
@@ -84,6 +116,7 @@ fn Drift.advance(edit self, pile: Pile, plan: Plan, seconds: F64) {
     if grain.trip < 1.0 {
       grain = washed(spot, route, plan.lineup.radius, min(grain.trip + seconds / trip_seconds, 1.0))
     } else {
+      grain.number = spot.number
       grain.at = grain.at.toward(spot.at, share)
       grain.radius = mix(grain.radius, spot.radius, share)
     }
@@ -97,13 +130,19 @@ fn Drift.match_size(edit self, pile: Pile, radius: F64) {
     // A little scatter keeps a stack from sliding off in one piece.
     scatter = (F64(i) * 0.618).floor_mod(1.0)
     delay = pour_seconds * mix(F64(i) / F64(max(arrivals.size, 20)), scatter, 0.3)
-    @grains.push(Grain { at: spot.source, radius, trip: -delay / trip_seconds })
+    @grains.push(Grain {
+      number: spot.number,
+      at: spot.source,
+      radius,
+      trip: -delay / trip_seconds,
+    })
   }
 }
 
 // A pebble runs along the sluice, drops down the chute, and skids to its spot.
 fn washed(spot: Spot, route: (Point, Point), radius: F64, trip: F64) -> Grain {
   (spout, lip) = route
+  number = spot.number
   if trip < 0.45 {
     share = max(trip, 0.0) / 0.45
     at = Point {
@@ -111,11 +150,11 @@ fn washed(spot: Spot, route: (Point, Point), radius: F64, trip: F64) -> Grain {
       y: mix(spot.source.y, spout.y, share),
     }
 
-    Grain { at, radius, trip }
+    Grain { number, at, radius, trip }
   } else if trip < 0.6 {
-    Grain { at: spout.toward(lip, (trip - 0.45) / 0.15), radius, trip }
+    Grain { number, at: spout.toward(lip, (trip - 0.45) / 0.15), radius, trip }
   } else {
     share = 1.0 - ((1.0 - trip) / 0.4).powi(2)
-    Grain { at: lip.toward(spot.at, share), radius: mix(radius, spot.radius, share), trip }
+    Grain { number, at: lip.toward(spot.at, share), radius: mix(radius, spot.radius, share), trip }
   }
 }

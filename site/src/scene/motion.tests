@@ -3,15 +3,12 @@ import ../rules/samples { handful }
 import ../rules/score { Cutoff }
 import ./layout { Layout }
 import ./lineup { Lineup }
-import ./piles { arrange }
 
 data Change { gate: u8, is_separated: Bool, frames: u8 }
 
 fn plan_for(cutoff: Cutoff, is_separated: Bool) -> Plan {
   layout = Layout { width: 860.0, height: 430.0 }
-  lineup = Lineup(handful, scale, layout)
-  piles = arrange(lineup, cutoff, layout, is_separated)
-  Plan { layout, axis: scale, cutoff, lineup, piles, is_separated }
+  Plan(Lineup(handful, scale, layout), scale, cutoff, layout, is_separated)
 }
 
 test "a pebble that the gate lets through sets off from its place in the sluice" {

@@ -55,22 +55,22 @@ fn side_by_side(counts: [Int], bed: Oval, spacing: F64) -> List<Spiral> {
   spirals
 }
 
+pub spec fn are_washed_from(piles: [Pile], lineup: Lineup, cutoff: Cutoff) -> Bool {
+  piles.size == 4 and every i, pile in piles {
+    pile.heap == Heap.all[i]
+      // A pile has as many pebbles as the tally says.
+      and pile.spots.size == wash(lineup.pebbles(), cutoff).of(pile.heap)
+      // Each pebble lies once in the pile of its own heap, and in no other.
+      and every marker in lineup.markers {
+        pile.spots.count(spot => spot.number == marker.number)
+          == Int(heap_of(marker.pebble, cutoff) == pile.heap)
+      }
+  }
+}
+
 // There's a pile for each heap, in the order of `Heap.all`. Mixed piles share a spiral.
 pub fn arrange(lineup: Lineup, cutoff: Cutoff, layout: Layout, is_separated: Bool) -> List<Pile> {
-  claim result.size == 4 and every i, pile in result { pile.heap == Heap.all[i] }
-
-  // Each pebble lies once in the pile of its own heap, and in no other.
-  claim every pile in result {
-    every marker in lineup.markers {
-      pile.spots.count(spot => spot.number == marker.number)
-        == Int(heap_of(marker.pebble, cutoff) == pile.heap)
-    }
-  }
-
-  // A pile has as many pebbles as the tally says, so it holds nothing else.
-  claim every pile in result {
-    pile.spots.size == wash(lineup.pebbles(), cutoff).of(pile.heap)
-  }
+  claim are_washed_from(result, lineup, cutoff)
 
   prove every heap: Heap {
     lineup.markers.count(marker => heap_of(marker.pebble, cutoff) == heap)

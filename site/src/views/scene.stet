@@ -6,7 +6,6 @@ import ../paint/painter { Painter }
 import ../scene/layout { Layout }
 import ../scene/lineup { Lineup }
 import ../scene/motion { Motion }
-import ../scene/piles { arrange }
 import ../scene/plan { Plan }
 import ./examples_panel { Invitation }
 import ./gate { GateSlider }
@@ -18,15 +17,7 @@ var is_first_wash = not prefers_stillness()
 
 live is_separated = bench.is_separated and not @is_first_wash
 live lineup = Lineup(bench.curve.pebbles, bench.curve.axis, @layout)
-
-live plan = Plan {
-  layout: @layout,
-  axis: bench.curve.axis,
-  cutoff: bench.cutoff,
-  lineup: @lineup,
-  piles: arrange(@lineup, bench.cutoff, @layout, @is_separated),
-  is_separated: @is_separated,
-}
+live plan = Plan(@lineup, bench.curve.axis, bench.cutoff, @layout, @is_separated)
 
 fn measure(canvas: HTMLCanvasElement) {
   (width, height) = (F64(canvas.client_width), F64(canvas.client_height))
