@@ -1,6 +1,7 @@
 import widgets/toasts
 
 import ./bench
+import ./paint/lettering { CanvasLettering, Lettering }
 import ./views/costs_panel { CostsPanel }
 import ./views/examples_table { ExamplesTable }
 import ./views/gate { CutoffField }
@@ -11,6 +12,8 @@ import ./views/scene { Scene }
 import ./views/source_panel { SourcePanel }
 import ./views/tally { HeapSum, Heaps, SeparateButton }
 import ./views/verdict { Verdict }
+
+with Lettering = CanvasLettering {}
 
 view Page() {
   <main class="dark">

@@ -95,3 +95,11 @@ test "with motion, the pebbles end up in the same places" {
   wait(3s)
   expect crossed(tab, false) == ["pyrite"] and crossed(tab, true) == ["gold"]
 }
+
+// The tests that read the words back replace the lettering, so this one looks for its ink.
+test "the gate's handle has dark letters on it" {
+  tab = open_still()
+  wait(100ms)
+  row = List.filled_by(50, i => tab.color_at(canvas, sluice_x(tab, 0.5) - 25.0 + F64(i), 20.0))
+  expect row.any(color => color.g < 100) and row.any(color => color.g > 230)
+}

@@ -3,6 +3,7 @@ import browser
 import math { tau }
 
 import ../scene/shapes { Oval, Point }
+import ./lettering { Lettering }
 
 const font_family = `-apple-system, "Segoe UI", Roboto, Helvetica, Arial, sans-serif`
 
@@ -61,7 +62,7 @@ pub fn write(pen: Pen, text: Str, at: Point, color: Str, align: CanvasTextAlign 
   pen.fill_style = color
   pen.text_align = align
   pen.text_baseline = :middle
-  pen.fill_text(text, at.x, at.y)
+  Lettering.write(pen, text, at.x, at.y)
 }
 
 // A number that's cut off reads as another, so this slides one in from the canvas's edges.
