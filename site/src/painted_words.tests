@@ -106,3 +106,10 @@ test "with motion, the flags and the handle follow the gate from the first frame
   expect words.all(word => not word.text.contains("Gate") or word.text == "‹  Gate 35  ›")
   expect find(words, "‹  Gate 35  ›").x.is_near(sluice_x(tab, 0.35), 1.0)
 }
+
+test "no flag is painted while the heaps are mixed" {
+  tab = open_still()
+  words = painted(() => tab.click("Mix and hide"))
+  expect words.any(word => word.text == "‹  Gate 50  ›") and flags(words).is_empty()
+  expect flags(painted(() => tab.click("Separate the heaps"))) == ["5 missed", "95 false finds"]
+}

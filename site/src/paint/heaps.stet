@@ -4,19 +4,18 @@ import browser
 import ../scene/layout { Layout }
 import ../scene/motion { Drift, Motion }
 import ../scene/shapes { Point }
+import ../scene/sights { glints_in, stones_in }
 import ./drawing { Pen, fill, set_font, stroke, tag, trace_oval }
 import ./stones { Stones }
 
 const mistake_color = "#ff8f78"
 
 pub fn paint(pen: Pen, stones: Stones, layout: Layout, motion: Motion) {
-  for drift in motion.drifts {
-    for i, grain in drift.grains {
-      if grain.trip < 0.0 { continue }
-      stones.stamp(pen, drift.heap.is_gold, motion.truth, i, grain.at, grain.radius)
-    }
+  for stone in stones_in(motion) {
+    stones.stamp(pen, stone.is_gold, motion.truth, stone.number, stone.at, stone.radius)
   }
 
+  if motion.truth == 0.0 { return }
   pen.global_alpha = motion.truth.powi(4)
   for drift in motion.drifts {
     if drift.heap.is_mistake() and not drift.grains.is_empty() { mark(pen, drift, layout) }
@@ -26,27 +25,8 @@ pub fn paint(pen: Pen, stones: Stones, layout: Layout, motion: Motion) {
 }
 
 pub fn paint_glitter(pen: Pen, motion: Motion) {
-  for drift in motion.drifts {
-    // Until the truth is out, the pyrite has to glitter as well as the gold does.
-    if drift.heap.is_gold or motion.truth == 0.0 { glitter(pen, drift, motion.clock) }
-  }
-}
-
-// Each pebble catches the light for a moment, once in every few seconds.
-fn glitter(pen: Pen, drift: Drift, clock: F64) {
-  period = 3.0 + F64(drift.grains.size) / 25.0
   pen.begin_path()
-  for i, grain in drift.grains {
-    age = (clock + (F64(i) * 0.7549).floor_mod(1.0) * period).floor_mod(period)
-    if age > 0.6 or grain.trip < 1.0 { continue }
-    size = (grain.radius + 3.0) * (1.0 - (age / 0.3 - 1.0).abs())
-    trace_star(
-      pen,
-      Point { x: grain.at.x - grain.radius * 0.3, y: grain.at.y - grain.radius * 0.4 },
-      size,
-    )
-  }
-
+  for glint in glints_in(motion) { trace_star(pen, glint.at, glint.size) }
   fill(pen, "#fffbe6")
 }
 

@@ -20,9 +20,9 @@ pub fn paint(pen: Pen, stones: Stones, plan: Plan, motion: Motion) {
 
 // Each stack is drawn from the top down, so that the gold at the bottom isn't buried.
 fn pebbles(pen: Pen, stones: Stones, lineup: Lineup, motion: Motion) {
-  for i, marker in reverse lineup.markers {
+  for marker in reverse lineup.markers {
     at = Point { ..marker.at, x: lineup.parted(marker.at.x, motion.gate_x) }
-    stones.stamp(pen, marker.pebble.is_gold, motion.truth, i, at, lineup.radius)
+    stones.stamp(pen, marker.pebble.is_gold, motion.truth, marker.number, at, lineup.radius)
   }
 }
 

@@ -1,0 +1,76 @@
+// While the heaps are mixed, nothing may tell which pebbles are gold. So these tests give the same
+// scores different answers, and expect to see no difference.
+import test_tabs { BrowserTab, TestColor, css, wait }
+
+import ./helpers { enter, open_still, paste_list }
+
+with test_tabs
+
+const canvas = css("#scene")
+
+// Half of the 24 pebbles are gold in each, but the pan has 11 nuggets in one, and 1 in the other.
+fn list(is_rich: Bool) -> Text {
+  lines = List.filled_by(24, i => {
+    is_gold = ((i >= 12) == is_rich) != (i == 3 or i == 20)
+    "{i / 2 * 8 + 6}, {Int(is_gold)}"
+  })
+
+  lines.join("\n")
+}
+
+fn show(tab: BrowserTab, is_rich: Bool) {
+  paste_list(tab, list(is_rich))
+  enter(tab, "Cutoff", "50")
+  wait(100ms)
+}
+
+// A grid over the middle of each pool, and a line along the floor of the sluice.
+fn picture(tab: BrowserTab) -> List<TestColor> {
+  box = tab.bounding_box(canvas)
+  floor = (box.height * 0.38).round()
+  middle = floor + 24.0 + (box.height - floor - 24.0) * 0.51
+  var colors =
+    List.filled_by(100, i => tab.color_at(canvas, box.width * F64(i) / 100.0, floor - 11.0))
+  for center in [box.width * 0.25, box.width * 0.75] {
+    for row in -7..=6 {
+      for column in -9..=9 {
+        colors.push(tab.color_at(canvas, center + F64(column) * 10.0, middle + F64(row) * 10.0))
+      }
+    }
+  }
+
+  colors
+}
+
+fn differences(a: [TestColor], b: [TestColor]) -> Int {
+  List.filled_by(a.size, i => a[i] != b[i]).count(it => it)
+}
+
+test "mixed heaps look the same whichever pebbles are gold, and separated ones don't" {
+  set_time_limit(120s)
+  tab = open_still()
+  tab.click("Your examples")
+  is_mixed = each(true, false)
+  if is_mixed { tab.click("Mix and hide") }
+  show(tab, true)
+  rich = picture(tab)
+  show(tab, false)
+  expect (differences(rich, picture(tab)) == 0) == is_mixed
+}
+
+// What the page says, and what it tells a screen reader about the scene and the gate.
+fn words(tab: BrowserTab) -> Text {
+  spoken = tab.attribute(css(".scene .gate-slider"), "aria-valuetext") else panic("it has a value")
+  "{tab.screen()} {tab.name_of(canvas)} {spoken}"
+}
+
+test "the page reads the same whichever pebbles are gold, until the heaps are separated" {
+  tab = open_still()
+  tab.click("Your examples")
+  is_mixed = each(true, false)
+  if is_mixed { tab.click("Mix and hide") }
+  show(tab, true)
+  rich = words(tab)
+  show(tab, false)
+  expect (words(tab) == rich) == is_mixed
+}
