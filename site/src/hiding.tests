@@ -1,6 +1,6 @@
 // While the heaps are mixed, nothing may tell which pebbles are gold. So these tests give the same
 // scores different answers, and expect to see no difference.
-import test_tabs { BrowserTab, TestColor, css, wait }
+import test_tabs { BrowserTab, TestColor, becomes_true, css, open_tab, wait }
 
 import ./helpers { enter, open_still, paste_list }
 
@@ -73,4 +73,26 @@ test "the page reads the same whichever pebbles are gold, until the heaps are se
   rich = words(tab)
   show(tab, false)
   expect (words(tab) == rich) == is_mixed
+}
+
+test "a lone piece of pyrite glitters while it's hidden, and is dull once it's told" {
+  set_time_limit(120s)
+  tab = open_tab("/")
+  tab.set_frame_rate(10)
+  tab.click("Your examples")
+  paste_list(tab, "95 pyrite\n5 gold")
+  is_mixed = each(true, false)
+  if is_mixed { tab.click("Mix and hide") }
+  wait(3s)
+
+  // The pebble is in the middle of the pan, or to its left, and catches the light at its top left.
+  box = tab.bounding_box(canvas)
+  top = (box.height * 0.38).round() + 24.0
+  y = top + (box.height - top) * 0.51 - 6.0
+  has_glittered = becomes_true(4s, () => {
+    row = List.filled_by(10, i => tab.color_at(canvas, box.width * 0.75 - F64(i) * 4.0, y))
+    row.has(TestColor { r: 255, g: 251, b: 230, a: 255 })
+  })
+
+  expect has_glittered == is_mixed
 }

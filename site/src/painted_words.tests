@@ -107,6 +107,18 @@ test "with motion, the flags and the handle follow the gate from the first frame
   expect find(words, "‹  Gate 35  ›").x.is_near(sluice_x(tab, 0.35), 1.0)
 }
 
+test "the tour doesn't flash the answer as it sets a riddle" {
+  set_time_limit(120s)
+  tab = open_tab("/")
+  tab.set_frame_rate(4)
+  tab.click("Take the tour")
+  wait(3s)
+  tab.set_frame_rate(60)
+  words = painted(() => tab.click("Next"))
+  expect words.any(word => word.text == "‹  Gate 50  ›") and flags(words).is_empty()
+  expect flags(painted(() => tab.click("Separate the heaps"))).has("99 false finds")
+}
+
 test "no flag is painted while the heaps are mixed" {
   tab = open_still()
   words = painted(() => tab.click("Mix and hide"))

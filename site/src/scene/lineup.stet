@@ -39,6 +39,11 @@ pub fn Lineup.new(pebbles: [Pebble], axis: Axis, layout: Layout) -> Lineup {
   Lineup { markers, radius }
 }
 
+// Whether some markers are for these same pebbles, even if the sluice has changed its size.
+pub fn Lineup.has_pebbles_of(self, markers: [Marker]) -> Bool {
+  markers.size == @markers.size and @markers.all(it => it.pebble == markers[it.number].pebble)
+}
+
 // Gives each of some ascending positions the lowest level that has room for it.
 fn stack(xs: [F64], width: F64) -> List<Int> {
   var last_on_level = List<F64>(), levels = List<Int>()

@@ -1,6 +1,8 @@
 // The scene on its way to a plan. A pebble that joins a heap is washed there from its place in the
 // sluice, and everything else glides. Nothing here decides where a pebble belongs.
+import ../rules/score { Cutoff }
 import ../rules/wash { Heap }
+import ./lineup { Marker }
 import ./piles { Pile, Spot }
 import ./plan { Plan }
 import ./shapes { Oval, Point, mix }
@@ -21,6 +23,10 @@ pub type Motion {
   pub readonly gate_x: F64,
   pub readonly truth: F64,
   pub readonly clock: F64 = 0.0,
+
+  // What the drifts were washed from.
+  markers: List<Marker>,
+  cutoff: Cutoff,
 }
   claim @drifts.size == 4 and every i, drift in @drifts { drift.heap == Heap.all[i] }
 
@@ -49,13 +55,23 @@ pub fn Motion.at_rest(plan: Plan) -> Motion {
     Drift { heap: pile.heap, outline: pile.outline, grains }
   })
 
-  Motion { drifts, gate_x: plan.x_of(plan.cutoff), truth: truth_in(plan) }
+  Motion {
+    drifts,
+    gate_x: plan.x_of(plan.cutoff),
+    truth: truth_in(plan),
+    markers: plan.lineup.markers,
+    cutoff: plan.cutoff,
+  }
 }
 
 pub fn Motion.unwashed(plan: Plan) -> Motion {
   var motion = Motion.at_rest(plan)
-  for edit drift in motion.drifts { drift.grains.clear() }
+  motion.empty_pools()
   motion
+}
+
+fn Motion.empty_pools(edit self) {
+  for edit drift in @drifts { drift.grains.clear() }
 }
 
 pub fn Motion.advance(edit self, plan: Plan, seconds: F64) {
@@ -63,15 +79,53 @@ pub fn Motion.advance(edit self, plan: Plan, seconds: F64) {
   claim @carries(plan)
 
   @clock += seconds
-
-  // The truth is hidden quickly, so that setting a riddle doesn't flash its answer.
+  @take_up(plan)
   @truth = (@truth + seconds * if plan.is_separated { 2.0 } else { -10.0 }).clamp(0.0, 1.0)
 
   // The gate has to arrive exactly, since the side that a pebble is drawn on depends on it.
   goal = plan.x_of(plan.cutoff)
   @gate_x = if @gate_x.is_near(goal, 0.5) { goal } else { mix(@gate_x, goal, ease(seconds, 22.0)) }
 
-  for i, pile in plan.piles { @drifts[i].advance(pile, plan, seconds) }
+  (creek, pan) = (@crowd_for(plan, false), @crowd_for(plan, true))
+  for i, pile in plan.piles {
+    @drifts[i].advance(pile, plan, if pile.heap.is_in_pan { pan } else { creek }, seconds)
+  }
+}
+
+// A new riddle is washed afresh, with the truth already hidden. Otherwise the gold would set out
+// from a pile of its own, and the flags would show the answer as they faded.
+fn Motion.take_up(edit self, plan: Plan) {
+  is_new_scoop = not plan.lineup.has_pebbles_of(@markers)
+  if not plan.is_separated and (is_new_scoop or (@truth > 0.0 and plan.cutoff != @cutoff)) {
+    @empty_pools()
+    @truth = 0.0
+  }
+
+  if is_new_scoop { @markers = plan.lineup.markers }
+  @cutoff = plan.cutoff
+}
+
+// The pebbles that are about to join a pool, by their lowest and highest numbers. Its two heaps
+// pour as one, so that when a pebble sets off says nothing of what it is.
+data Crowd { lowest: Int, highest: Int }
+
+fn Motion.crowd_for(self, plan: Plan, is_pan: Bool) -> Crowd {
+  var numbers = List<Int>()
+  for i, pile in plan.piles {
+    if pile.heap.is_in_pan != is_pan { continue }
+    for spot in @drifts[i].arrivals(pile) { numbers.push(spot.number) }
+  }
+
+  Crowd { lowest: numbers.min() else 0, highest: numbers.max() else 0 }
+}
+
+// Those that are farthest from the gate go first.
+fn Crowd.delay(self, number: Int, is_pan: Bool) -> F64 {
+  turn = F64(if is_pan { @highest - number } else { number - @lowest })
+
+  // A little scatter keeps a stack from sliding off in one piece.
+  scatter = (turn * 0.618).floor_mod(1.0)
+  pour_seconds * mix(turn / F64(max(@highest - @lowest + 1, 20)), scatter, 0.3)
 }
 
 // Whether what's left of the motion is too small to see.
@@ -103,11 +157,11 @@ fn truth_in(plan: Plan) -> F64 {
 // The share of a remaining distance to cover in a frame, which is right at any frame rate.
 fn ease(seconds: F64, rate: F64) -> F64 { 1.0 - (-rate * seconds).exp() }
 
-fn Drift.advance(edit self, pile: Pile, plan: Plan, seconds: F64) {
+fn Drift.advance(edit self, pile: Pile, plan: Plan, crowd: Crowd, seconds: F64) {
   claim @heap == old @heap
   claim if @heap == pile.heap { @carries(pile) }
 
-  @match_size(pile, plan.lineup.radius)
+  @match_size(pile, crowd, plan.lineup.radius)
   share = ease(seconds, 6.0)
   @outline = @outline.toward(pile.outline, share)
   route = (plan.layout.spout(@heap.is_in_pan), plan.layout.lip(@heap.is_in_pan))
@@ -123,19 +177,13 @@ fn Drift.advance(edit self, pile: Pile, plan: Plan, seconds: F64) {
   }
 }
 
-fn Drift.match_size(edit self, pile: Pile, radius: F64) {
+fn Drift.arrivals(self, pile: Pile) -> [Spot] { pile.spots[min(@grains.size, pile.spots.size)..] }
+
+fn Drift.match_size(edit self, pile: Pile, crowd: Crowd, radius: F64) {
   @grains.truncate(min(@grains.size, pile.spots.size))
-  arrivals = pile.spots[@grains.size..]
-  for i, spot in arrivals {
-    // A little scatter keeps a stack from sliding off in one piece.
-    scatter = (F64(i) * 0.618).floor_mod(1.0)
-    delay = pour_seconds * mix(F64(i) / F64(max(arrivals.size, 20)), scatter, 0.3)
-    @grains.push(Grain {
-      number: spot.number,
-      at: spot.source,
-      radius,
-      trip: -delay / trip_seconds,
-    })
+  for spot in pile.spots[@grains.size..] {
+    trip = -crowd.delay(spot.number, @heap.is_in_pan) / trip_seconds
+    @grains.push(Grain { number: spot.number, at: spot.source, radius, trip })
   }
 }
 

@@ -20,6 +20,18 @@ test "a pebble that the gate lets through sets off from its place in the sluice"
   expect motion.drifts[2].grains[2].at.x.is_near(lowered.x_of(50.0), 1.0)
 }
 
+test "mixing or resizing the same heaps moves their pebbles, and doesn't wash them again" {
+  var motion = Motion.at_rest(plan_for(50.0, true))
+  phone = Layout { width: 340.0, height: 360.0 }
+  motion.advance(plan_for(50.0, false), 0.05)
+  expect motion.truth == 0.5
+  motion.advance(Plan(Lineup(handful, scale, phone), scale, 50.0, phone, false), 0.05)
+
+  // Once the truth is hidden, moving the gate only washes the pebble that it passes.
+  motion.advance(plan_for(45.0, false), 0.05)
+  expect motion.drifts.map(drift => drift.grains.count(grain => grain.trip < 1.0)) == [0, 0, 1, 0]
+}
+
 test "however it's interrupted, no pebble is lost and the scene comes to rest as planned" (
   changes: List<Change>,
 ) {

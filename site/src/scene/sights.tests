@@ -47,6 +47,36 @@ test "mixed heaps lie and glitter alike whichever pebbles are gold" (
   }
 }
 
+// `scoop` chooses which pebbles are in the sluice: all, or all but the first one or two.
+data Change { gate: Level, scoop: u8, frames: u8 }
+
+test "mixed heaps move alike too, as the gate and the pebbles change" (
+  twins: List<Twin>,
+  changes: List<Change>,
+) {
+  (here, there) = mixed_plans(twins, 5)
+  var first = Motion.unwashed(here), second = Motion.unwashed(there)
+  for change in changes {
+    plans = mixed_plans(twins[min(Int(change.scoop % 3), twins.size)..], change.gate)
+    for _ in 0..=change.frames % 20 {
+      first.advance(plans.0, 0.1)
+      second.advance(plans.1, 0.1)
+      expect seen(first) == seen(second)
+    }
+  }
+}
+
+test "a riddle that follows separated heaps keeps nothing of them, from its first frame" {
+  var motion = Motion.at_rest(plan_for(handful, 50.0, true))
+  riddle = each(plan_for(handful[1..], 50.0, false), plan_for(handful, 30.0, false))
+  var fresh = Motion.unwashed(riddle)
+  for _ in 0..100 {
+    motion.advance(riddle, 0.016)
+    fresh.advance(riddle, 0.016)
+    expect motion.truth == 0.0 and seen(motion) == seen(fresh)
+  }
+}
+
 test "each pebble is drawn once, as its own mineral, in the pool that its score sends it to" {
   plan = plan_for(handful, 50.0, each(false, true))
   stones = stones_in(Motion.at_rest(plan))
