@@ -1,5 +1,8 @@
 // What the page tests share.
+import browser
 import test_tabs { BrowserTab, css, open_blank_tab }
+
+import ./paint/lettering { Lettering }
 
 pub const gate = css(".scene .gate-slider")
 
@@ -52,4 +55,11 @@ pub fn paste_list(tab: BrowserTab, text: Str) {
   tab.type("List of examples", "")
   tab.paste("List of examples", text)
   tab.click("Wash these")
+}
+
+// It paints nothing, and leaves the calls to be read.
+pub data NoLettering {}
+
+pub NoLettering is Lettering {
+  fn write(self, _pen: CanvasRenderingContext2D, _text: Str, _x: F64, _y: F64) {}
 }

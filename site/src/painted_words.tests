@@ -1,16 +1,8 @@
 // These read back the words and numbers that are painted on the canvases.
-import browser
 import test_tabs { BrowserTab, css, open_tab, wait }
 
-import ./helpers { enter, gate, heaps, open_still, paste_list, sluice_x }
+import ./helpers { NoLettering, enter, gate, heaps, open_still, paste_list, sluice_x }
 import ./paint/lettering { Lettering }
-
-// It paints nothing, and leaves the calls to be read.
-type NoLettering {}
-
-NoLettering is Lettering {
-  fn write(self, _pen: CanvasRenderingContext2D, _text: Str, _x: F64, _y: F64) {}
-}
 
 with test_tabs, Lettering = NoLettering {}
 

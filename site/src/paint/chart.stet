@@ -73,13 +73,14 @@ fn marks(pen: Pen, graph: Graph) {
     )
   }
 
-  for point in graph.tied { dot(pen, point, 4.0, cheapest_color) }
-
   has_headroom = best.y - frame.top() > 56.0
   flag = Point { ..best, y: best.y + if has_headroom { -46.0 } else { 36.0 } }
   line(pen, best, flag, cheapest_color, 1.5)
   set_font(pen, 11, 700)
   tag(pen, "Cheapest", flag, cheapest_color, (frame.left(), frame.width))
+
+  // On the ROC curve a tie can fall where the label is, so the dots go on last.
+  for point in graph.tied { dot(pen, point, 4.0, cheapest_color) }
   dot(pen, best, 7.0, cheapest_color)
   if graph.gate.y >= frame.top() { dot(pen, graph.gate, 4.0, "#ffffff") }
 }

@@ -1,5 +1,6 @@
 import ../rules/creek { scale }
 import ../rules/samples { gold, handful }
+import ../rules/wash { Pebble }
 
 // The plot is 100 pixels each way.
 const frame = Frame { width: 166.0, height: 146.0 }
@@ -45,4 +46,45 @@ test "the ROC curve runs from everything in the pan to nothing" {
   expect plotted(graph.line) == "100,100 83,100 67,100 67,75 50,75 33,75 17,50 0,50 0,25 0,0"
   expect plotted([graph.gate, graph.cheapest]) == "33,75 67,100"
   expect roc_graph(Curve([gold(5.0)], scale), prices, 50.0, frame) is none
+}
+
+// With so few scores and such low prices, many cutoffs tie.
+type Level = Int where 1 <= it <= 9
+type Dollars = Int where 0 <= it <= 3
+
+test "both curves mark the gate and every cheapest cutoff, as a plain count finds them" (
+  drawn: List<(Level, Bool)>,
+  missed: Dollars,
+  false_find: Dollars,
+  gate: Level,
+) {
+  rows = drawn + [(5, true), (5, false)]
+  pebbles = rows.map(((level, is_gold)) => Pebble { score: at_level(level), is_gold })
+  (curve, costs) = (Curve(pebbles, scale), Prices { missed, false_find })
+  by_cost = cost_graph(curve, costs, at_level(gate), frame, false)
+  by_rates = roc_graph(curve, costs, at_level(gate), frame) else panic("there's gold and pyrite")
+
+  levels = List.filled_by(10, i => i).filter(i => i == 0 or rows.any(row => row.0 == i))
+  lowest = levels.map(level => bill(rows, level, costs)).min() else 0
+  cheap = levels.filter(level => bill(rows, level, costs) == lowest)
+  expect plotted(by_cost.tied + [by_cost.cheapest])
+    == plotted(cheap.map(level => Point { ..by_cost.cheapest, x: frame.left() + F64(level * 10) }))
+  expect by_rates.tied + [by_rates.cheapest] == cheap.map(level => rates_at(rows, level))
+  expect by_rates.gate == rates_at(rows, gate)
+}
+
+fn at_level(level: Int) -> Cutoff { Cutoff.units(level * 10_000_000) }
+
+fn bill(rows: [(Level, Bool)], gate: Int, costs: Prices) -> Int {
+  rows.count(((level, is_gold)) => is_gold and level <= gate) * costs.missed
+    + rows.count(((level, is_gold)) => not is_gold and level > gate) * costs.false_find
+}
+
+fn rates_at(rows: [(Level, Bool)], gate: Int) -> Point {
+  [across, up] = [false, true].map(is_gold => {
+    mineral = rows.filter(row => row.1 == is_gold)
+    F64(mineral.count(row => row.0 > gate)) / F64(mineral.size)
+  }) else panic("there are two")
+
+  frame.at(across, up)
 }

@@ -1,0 +1,81 @@
+// These read the chart's pixels, to check that each mark stands where it should.
+import test_tabs { BrowserTab, css, wait }
+
+import ./helpers { NoLettering, enter, open_still, paste_list }
+import ./paint/lettering { Lettering }
+
+// With no letters, the only dark pixels are the rims of the dots.
+with test_tabs, Lettering = NoLettering {}
+
+const chart = css("#curve")
+
+// A tie's dot is green, and the gate's is white. Both fractions start at the plot's bottom left.
+fn dot_at(tab: BrowserTab, across: F64, up: F64) -> Str {
+  box = tab.bounding_box(chart)
+  (x, y) = (52.0 + (box.width - 66.0) * across, box.height - 36.0 - (box.height - 46.0) * up)
+
+  // The label is green too, but has no rim.
+  below = List.filled_by(6, i => tab.color_at(chart, x, y + 3.0 + F64(i)))
+  if not below.any(it => it.a > 150 and it.g < 140) { return "-" }
+  color = tab.color_at(chart, x, y)
+  match (color.r, color.g, color.b, color.a) {
+    (127, 227, 189, 255) => "green"
+    (255, 255, 255, 255) => "white"
+    else => "-"
+  }
+}
+
+// The scale runs from 0 to 90. With the gate at 0, 10, 20, 35, 40, 50, 60, 70, 80 and 90, the bill
+// is $6, $5, $4, $6, $5, $4, $5, $4, $6 and $8.
+fn open_three_way_tie() -> BrowserTab {
+  tab = open_still()
+  tab.click("Your examples")
+  paste_list(tab, "35 y\n60 y\n80 y\n90 y\n10 n\n20 n\n40 n\n50 n\n60 n\n70 n")
+  enter(tab, "Cost of a missed nugget", "2")
+  tab
+}
+
+test "the cost curve has a dot on every cutoff that ties for cheapest, and on no other" {
+  tab = open_three_way_tie()
+  tab.click(each("Total cost", "Close-up"))
+  enter(tab, "Cutoff", "85")
+  wait(100ms)
+  expect tab.texts(css(".advice b")) == ["Joint cheapest: cutoff 70, for $4"]
+  bills = [(0, 6), (10, 5), (20, 4), (35, 6), (40, 5), (50, 4), (60, 5), (70, 4), (85, 6), (90, 8)]
+  dots = bills.map(((cutoff, cost)) => dot_at(tab, F64(cutoff) / 90.0, F64(cost) / 8.0))
+  expect dots.join(" ") == "- - green - - green - green white -"
+}
+
+// From the cutoff of 0 up to that of 90, there being six pieces of pyrite and four nuggets.
+fn roc_dots(tab: BrowserTab) -> Text {
+  wait(100ms)
+  pans = [(6, 4), (5, 4), (4, 4), (4, 3), (3, 3), (2, 3), (1, 2), (0, 2), (0, 1), (0, 0)]
+  pans.map(((pyrite, gold)) => dot_at(tab, F64(pyrite) / 6.0, F64(gold) / 4.0)).join(" ")
+}
+
+test "the ROC curve marks every tie, and its white dot follows the gate" {
+  tab = open_three_way_tie()
+  tab.click("ROC curve")
+  enter(tab, "Cutoff", "0")
+  expect roc_dots(tab) == "white - green - - green - green - -"
+  enter(tab, "Cutoff", "45")
+  expect roc_dots(tab) == "- - green - white green - green - -"
+  tab.click("Go there")
+  expect roc_dots(tab) == "- - green - - green - white - -"
+  enter(tab, "Cost of a missed nugget", "10")
+  expect roc_dots(tab) == "- - green - - - - white - -"
+}
+
+test "a tie can be seen even where the label stands" {
+  tab = open_still()
+  tab.click("Your examples")
+  paste_list(tab, "90 y\n80 y\n60 y\n60 n\n10 y\n" + "20 n\n".repeat(7))
+  enter(tab, "Cost of a missed nugget", "1")
+  tab.click("ROC curve")
+  enter(tab, "Cutoff", "90")
+  wait(100ms)
+
+  // The tie at 20 has one of eight pieces of pyrite in the pan, and three of four nuggets.
+  expect tab.texts(css(".advice b")) == ["Joint cheapest: cutoff 60, for $2"]
+  expect dot_at(tab, 0.125, 0.75) == "green"
+}
