@@ -172,11 +172,30 @@ pub fn Curve.tied_for_cheapest(self, prices: Prices) -> List<Stop> {
 
 // The nearest higher cutoff that takes something out of the pan.
 pub fn Curve.next_up(self, cutoff: Cutoff) -> Cutoff? {
+  // It's the very next score, so that stepping passes none by.
+  claim if cutoff >= @axis.low {
+    match result {
+      some(next) => next > cutoff
+        and @pebbles.any(it => it.score == next)
+        and @pebbles.all(it => not (cutoff < it.score < next))
+      none => @pebbles.all(it => it.score <= cutoff)
+    }
+  }
+
   @stops.first_where(stop => stop.cutoff > cutoff)?.cutoff
 }
 
 // The nearest lower stop that puts something into the pan.
 pub fn Curve.next_down(self, cutoff: Cutoff) -> Cutoff? {
+  claim (result is none) == @pebbles.all(it => it.score > cutoff)
+
+  // What it puts there is the pebbles of one score.
+  claim if result is some(next) {
+    next < @stop_at(cutoff).cutoff and every pebble in @pebbles {
+      (next < pebble.score <= cutoff) == (pebble.score == @stop_at(cutoff).cutoff)
+    }
+  }
+
   here = @stop_at(cutoff)
   @stops.last_where(stop => stop.cutoff < here.cutoff)?.cutoff
 }

@@ -63,6 +63,19 @@ pub fn wash(pebbles: [Pebble], cutoff: Cutoff) -> Tally {
   tally
 }
 
+// The page's other figures are read from the tally by these.
+pub proof fn the_sums_count_what_they_name(pebbles: [Pebble], cutoff: Cutoff) {
+  spec tally = wash(pebbles, cutoff)
+  claim tally.pan() == pebbles.count(it => it.score > cutoff)
+  claim tally.downstream() == pebbles.count(it => it.score <= cutoff)
+  claim tally.gold() == pebbles.count(it => it.is_gold)
+  claim tally.pyrite() == pebbles.count(it => not it.is_gold)
+  claim tally.total() == pebbles.size
+  claim every heap: Heap {
+    tally.of(heap) == pebbles.count(it => heap_of(it, cutoff) == heap)
+  }
+}
+
 pub proof fn equal_scores_travel_together(a: Pebble, b: Pebble, cutoff: Cutoff) {
   claim if a.score == b.score { heap_of(a, cutoff).is_in_pan == heap_of(b, cutoff).is_in_pan }
 }
