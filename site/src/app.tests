@@ -9,10 +9,20 @@ test "the page opens on a good detector and a pan that's mostly pyrite" {
   expect tab.texts(css(".heap dt")).map(label => label.first_bytes(6))
     == ["Pyrite", "Missed", "False ", "Gold f"]
   expect heaps(tab) == "855 5 95 45"
+  expect tab.texts(css(".heap.mistake dd")) == ["5", "95"]
   expect tab.texts(css(".pool h2 b")) == ["860", "140"]
   expect tab.texts(css(".sum")) == ["855 + 5 + 95 + 45 = 1,000 pebbles"]
   expect rates(tab) == "90% 90% 32%"
   expect verdict(tab) == "95 of the 140 pebbles in the pan are fool’s gold."
+}
+
+test "a screen reader is told the same figures" {
+  tab = open_still()
+  expect tab.name_of(css("#scene"))
+    == "A sluice that washes 140 pebbles into a pan, and 860 downstream"
+  expect tab.name_of(css("#curve")) == "A curve of every cutoff, with the cheapest marked at 55"
+  values = ["min", "now", "max", "text"].map(it => tab.attribute(gate, "aria-value{it}") else "")
+  expect values == ["0", "50", "100", "50, with 140 in the pan"]
 }
 
 test "the page fits a phone, and the gate stays put as the verdict changes" {

@@ -46,6 +46,16 @@ test "the cost curve has a dot on every cutoff that ties for cheapest, and on no
   expect dots.join(" ") == "- - green - - green - green white -"
 }
 
+test "the cost curve's upright line stands at the gate, even where its cost is off a close-up" {
+  tab = open_still()
+  tab.click("Close-up")
+  enter(tab, "Cutoff", "20")
+  wait(100ms)
+  width = tab.bounding_box(chart).width - 66.0
+  lit = [0.2, 0.55].map(across => tab.color_at(chart, 52.0 + width * across, 14.0).b > 230)
+  expect lit == [true, false]
+}
+
 // From the cutoff of 0 up to that of 90, there being six pieces of pyrite and four nuggets.
 fn roc_dots(tab: BrowserTab) -> Text {
   wait(100ms)

@@ -58,10 +58,11 @@ test "mixed heaps look the same whichever pebbles are gold, and separated ones d
   expect (differences(rich, picture(tab)) == 0) == is_mixed
 }
 
-// What the page says, and what it tells a screen reader about the scene and the gate.
+// What the page says, what it marks as a mistake, and what it tells a screen reader.
 fn words(tab: BrowserTab) -> Text {
   spoken = tab.attribute(css(".scene .gate-slider"), "aria-valuetext") else panic("it has a value")
-  "{tab.screen()} {tab.name_of(canvas)} {spoken}"
+  marked = tab.count(css(".mistake"))
+  "{tab.screen()} {marked} {tab.name_of(canvas)} {spoken}"
 }
 
 test "the page reads the same whichever pebbles are gold, until the heaps are separated" {

@@ -164,8 +164,10 @@ test "the table says where each example lands, unless the heaps are mixed" {
     "Pebble 5 | 12.5 | Gold | Missed nuggets",
   ]
 
+  expect tab.texts(css(".examples .mistake")) == ["False finds", "Missed nuggets"]
   tab.click("Mix and hide")
   expect rows(tab)[2..4] == ["Cap | 60 | ? | The pan", "Nail | 5 | ? | Downstream"]
+  expect tab.count(css(".examples .mistake")) == 0
 }
 
 test "the example that's removed is the one that was clicked, however the table is sorted" {

@@ -85,6 +85,22 @@ test "the cost curve's axes are numbered, and the cheapest is named over its cut
   expect find(words, "Cheapest").x.is_near(52.0 + across * 0.55, 1.0)
 }
 
+test "the ROC curve has the gold up its side, and the pyrite along its foot" {
+  tab = open_still()
+  words = painted(() => tab.click("ROC curve"))
+  expect words.map(it => it.text).join(" ")
+    == "0% 25% 50% 75% 100% 0% 25% 50% 75% 100% Pyrite let into the pan Gold caught Cheapest"
+  expect find(words, "Pyrite let into the pan").y > find(words, "100%").y
+}
+
+test "the first wash lands mixed, and then separates by itself" {
+  set_time_limit(120s)
+  tab = open_tab("/")
+  tab.set_frame_rate(4)
+  expect flags(painted(() => wait(1s))).is_empty()
+  expect flags(painted(() => wait(1s))).has("95 false finds")
+}
+
 test "with motion, the flags and the handle follow the gate from the first frame to the last" {
   set_time_limit(120s)
   tab = open_tab("/")

@@ -2,6 +2,11 @@
 import test_tabs { BrowserTab, TestColor, css, open_tab, wait }
 
 import ./helpers { enter, open_still, paste_list, sluice_x }
+import ./rules/axis { Axis }
+import ./rules/samples { handful }
+import ./scene/layout { Layout }
+import ./scene/lineup { Lineup }
+import ./scene/plan { Plan }
 
 with test_tabs
 
@@ -40,6 +45,28 @@ test "each mineral is drawn in the pool that the gate sends it to" {
   enter(tab, "Cutoff", "29")
   wait(100ms)
   expect crossed(tab, false) == ["pyrite"]
+}
+
+test "every pebble of the plan is painted in its spot, also after the window changes its size" {
+  set_time_limit(120s)
+  tab = open_still()
+  tab.click("Your examples")
+  paste_list(tab, handful.map(it => "{it.score} {Int(it.is_gold)}").join("\n"))
+  enter(tab, "Cutoff", "50")
+  for width in [1280, 700] {
+    tab.resize(width, 800)
+    wait(100ms)
+    box = tab.bounding_box(canvas)
+    (layout, axis) = (Layout { width: box.width, height: box.height }, Axis.around(10.0, 90.0))
+    plan = Plan(Lineup(handful, axis, layout), axis, 50.0, layout, true)
+
+    // A pebble's glint is at its top left, so this looks a little below its middle.
+    seen = plan.piles.map(pile => {
+      pile.spots.map(it => mineral(tab.color_at(canvas, it.at.x + 2.0, it.at.y + 3.0))).join(" ")
+    })
+
+    expect seen == ["pyrite pyrite pyrite pyrite", "gold", "pyrite pyrite", "gold gold gold"]
+  }
 }
 
 // Whether there's a label in the color of mistakes, above the middle of the pan.

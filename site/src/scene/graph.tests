@@ -25,6 +25,17 @@ test "the cost curve is a staircase over the whole axis" {
   expect graph.gate == frame.at(0.65, 21.0 / 40.0)
 }
 
+test "large costs are numbered in thousands" {
+  graph = cost_graph(
+    Curve(List.filled(20, gold(50.0)), scale),
+    Prices { missed: 1000, false_find: 1 },
+    50.0,
+    frame,
+    false,
+  )
+  expect graph.up.map(tick => tick.label) == ["$0", "$5,000", "$10k", "$15k", "$20k"]
+}
+
 test "a close-up reaches just above the valley" {
   graph = cost_graph(all_stops, prices, 65.0, frame, true)
   expect graph.up.map(tick => tick.label) == ["$0", "$5", "$10", "$15"]
