@@ -67,8 +67,6 @@ pub fn Curve.stop_at(self, cutoff: Cutoff) -> Stop {
 
   var nearest = @stops[0]
   for at, stop in @stops {
-    invariant @stops.has(nearest) and nearest.cutoff <= max(cutoff, @axis.low)
-
     // None of the stops so far lies between the nearest and the cutoff.
     invariant every seen in @stops[..at] { not (nearest.cutoff < seen.cutoff <= cutoff) }
 
@@ -130,6 +128,7 @@ pub fn Curve.cheapest(self, prices: Prices) -> Stop {
     prices.total(best.tally) <= prices.total(@stop_at(cutoff).tally)
   }
 
+  // So one that's as cheap is on the best's step, or on a lower one.
   prove every cutoff: Cutoff {
     if prices.total(wash(@pebbles, cutoff)) == prices.total(best.tally) {
       @stop_at(cutoff).cutoff <= best.cutoff
@@ -163,6 +162,8 @@ pub fn Curve.tied_for_cheapest(self, prices: Prices) -> List<Stop> {
   best = @cheapest(prices)
   tied =
     @stops.filter(stop => stop != best and prices.total(stop.tally) == prices.total(best.tally))
+
+  // Every cutoff is on some stop's step, so it's enough that no stop is left out.
   prove every stop in @stops {
     if prices.total(stop.tally) == lowest { stop == best or tied.has(stop) }
   }

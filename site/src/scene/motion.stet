@@ -75,7 +75,7 @@ fn Motion.empty_pools(edit self) {
 }
 
 pub fn Motion.advance(edit self, plan: Plan, seconds: F64) {
-  // One frame is enough for that, whatever was on its way before.
+  // Whatever was on its way before, no frame has a pebble too many or too few.
   claim @carries(plan)
 
   @clock += seconds

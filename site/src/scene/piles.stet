@@ -72,6 +72,7 @@ pub spec fn are_washed_from(piles: [Pile], lineup: Lineup, cutoff: Cutoff) -> Bo
 pub fn arrange(lineup: Lineup, cutoff: Cutoff, layout: Layout, is_separated: Bool) -> List<Pile> {
   claim are_washed_from(result, lineup, cutoff)
 
+  // Counting markers comes to the same as washing their pebbles.
   prove every heap: Heap {
     lineup.markers.count(marker => heap_of(marker.pebble, cutoff) == heap)
       == wash(lineup.pebbles(), cutoff).of(heap)
