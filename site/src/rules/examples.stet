@@ -61,6 +61,11 @@ pub fn copies_that_fit(examples: [Example], wanted: Size) -> Size {
     result == wanted or examples.all(it => it.is_gold)
   }
 
+  // One that doesn't fit gets as many copies as do.
+  claim if result < wanted {
+    examples.all(it => it.is_gold) or diluted_size(examples, result + 1) > max_pebbles
+  }
+
   wanted.clamp(1, most_copies(examples))
 }
 
