@@ -56,3 +56,14 @@ test "a name that a spreadsheet would run is made safe, and comes back unchanged
   expect read(write(written)) == written
   expect not write(written).contains("\n=")
 }
+
+test "a first line with a slip in it is named, and isn't taken for a heading" {
+  line = each(
+    "Wedding ring, 92 gold",
+    "Wedding ring, 92, gold;",
+    "Cap, bent 4 no",
+    "Ring, 92%, Gold.",
+    "Ring,\u{a0}92,\u{a0}gold",
+  )
+  expect read("{line}\nCap, 60, pyrite") fails BadLine { number: 1, .. }
+}
