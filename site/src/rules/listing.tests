@@ -67,3 +67,25 @@ test "a first line with a slip in it is named, and isn't taken for a heading" {
   )
   expect read("{line}\nCap, 60, pyrite") fails BadLine { number: 1, .. }
 }
+
+test "no slip of the keys makes an example vanish, on whichever line it is" {
+  line =
+    each("Ring, 92, gold", "Ring 92 y", "Old ring (big)\t0,75\t1", `"Ring";"-12";"no"`, "41,pyrite")
+
+  // A key is added or replaces another, or one is left out.
+  key = each("", ",", ";", "\t", " ", "\u{a0}", ".", "(", ")", `"`, "x")
+  for at in 0..=line.size {
+    for rest in at..=min(at + 1, line.size) {
+      slipped = "{line[..at]}{key}{line[rest..]}"
+      for list in ["{slipped}\n5 no", "5 no\n{slipped}"] {
+        examples = read(list) catch _ { continue }
+        expect examples.size == 2
+      }
+    }
+  }
+}
+
+test "a heading may have notes in brackets, with numbers in them" {
+  heading = each("Name, Test score, True answer", "Score (0-100)\tGold? (1/0)", "No;Reading;Truth")
+  expect read("{heading}\nOld ring,0.75,gold") == [ring]
+}
