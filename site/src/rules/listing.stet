@@ -66,10 +66,16 @@ fn words_of(line: Str) -> List<Text> {
   [words[..words.size - 2].join(" "), words[words.size - 2], words[words.size - 1]]
 }
 
+// A line with a digit may be an example that has a slip in it, so it can't be passed over.
 fn is_heading(cells: [Text]) -> Bool {
   2 <= cells.size <= 3
-    and cells.all(cell => score.read(cell) is none)
+    and cells.all(cell => not without_note(cell).bytes.any(byte => byte.is_digit()))
     and answer_for(cells[cells.size - 1]) is none
+}
+
+// A column's title may end in a note, as "Score (0-100)" does.
+fn without_note(title: Str) -> Str {
+  if title.ends_with(")") { title.cut_last('(').0 } else { title }
 }
 
 fn example_from(cells: [Text]) -> Example {
