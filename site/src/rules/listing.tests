@@ -89,3 +89,10 @@ test "a heading may have notes in brackets, with numbers in them" {
   heading = each("Name, Test score, True answer", "Score (0-100)\tGold? (1/0)", "No;Reading;Truth")
   expect read("{heading}\nOld ring,0.75,gold") == [ring]
 }
+
+test "a pasted row with no answer is named, though its name and score look like an example" {
+  expect read("id\tscore\tanswer\n101\t7\t1\n102\t0\t\n103\t3\t0") fails BadLine {
+    number: 3,
+    fault: :bad_answer(""),
+  }
+}
