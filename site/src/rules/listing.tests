@@ -96,3 +96,23 @@ test "a pasted row with no answer is named, though its name and score look like 
     fault: :bad_answer(""),
   }
 }
+
+test "a sheet's cells are read from their own columns, whichever of them are blank" {
+  (name, typed_score, answer) =
+    (each("", "Ring", "17", "1"), each("", "0", "1"), each("", "0", "1"))
+  separator = each("\t", ",", ";")
+  list = "5 no\n" + [name, typed_score, answer].join(separator) + each("", "\n")
+  if name + typed_score + answer == "" {
+    expect read(list).size == 1
+  } else if typed_score == "" or answer == "" {
+    expect read(list) fails BadLine { number: 2, .. }
+  } else {
+    at: Score = if typed_score == "1" { 1.0 } else { 0.0 }
+    expect read(list)[1..] == [Example { name, score: at, is_gold: answer == "1" }]
+  }
+}
+
+test "a blank column that's pasted after the answers does no harm" {
+  expect read("Old ring\t0.75\t1\t") == [ring]
+  expect read("0.75\tgold\t") == [Example { ..ring, name: "" }]
+}
