@@ -48,7 +48,7 @@ fn lines_of(text: Str) -> List<Text> {
 // A name or a score may have a comma in it, but an answer can't, so a line's last separator is the
 // real one. A line that has none is split at its spaces.
 fn cells_of(line: Str) -> List<Text>? {
-  trimmed = line.trim()
+  trimmed = if lacks_answer(line) { line } else { line.trim() }
   at = trimmed.bytes.find_last_where(byte => byte is ',' | ';' | '\t') else return words_of(trimmed)
   separator: csv.Separator = match trimmed[at] {
     ',' => ','
@@ -58,6 +58,13 @@ fn cells_of(line: Str) -> List<Text>? {
 
   rows = csv.rows(csv.repair(trimmed, separator), separator) catch _ { return none }
   (try rows.first()).map(cell => Text(cell.trim()))
+}
+
+// In such a row from a spreadsheet, the last tab is all that's left of the answer. Without it, a
+// name of 17 and a score of 0 would pass for pyrite that scored 17.
+fn lacks_answer(line: Str) -> Bool {
+  [_, typed_score, answer, ..] = line.split('\t').list() else return false
+  score.read(typed_score) is not none and answer.is_blank()
 }
 
 fn words_of(line: Str) -> List<Text> {
