@@ -116,3 +116,7 @@ test "a blank column that's pasted after the answers does no harm" {
   expect read("Old ring\t0.75\t1\t") == [ring]
   expect read("0.75\tgold\t") == [Example { ..ring, name: "" }]
 }
+
+test "a score with a comma in it isn't split into a name and a smaller score" {
+  expect read(each("1,250, gold", "0,75, gold", "Ring 0,75, gold")) fails BadLine { number: 1, .. }
+}
