@@ -120,3 +120,27 @@ test "a blank column that's pasted after the answers does no harm" {
 test "a score with a comma in it isn't split into a name and a smaller score" {
   expect read(each("1,250, gold", "0,75, gold", "Ring 0,75, gold")) fails BadLine { number: 1, .. }
 }
+
+test "however a score is written, it's read as it was meant or else refused" {
+  spellings: List<(Str, Score)> = [
+    ("0,75", 0.75), ("-12,5", -12.5), ("1,250", 1250.0), ("1,250.5", 1250.5), ("1.250,5", 1250.5),
+    ("1,000,000", 1_000_000.0), ("2,5e3", 2500.0), ("−7.5", -7.5),
+  ]
+
+  (written, meant) = spellings[each(0..8)]
+
+  // A bare comma is left out, since "1,250,gold" is just how a CSV file has a name of 1.
+  gap = each(", ", " ,", " , ", ";", "; ", "\t", " ")
+  line = each("", "Ring ", "Ring{gap}", "17{gap}") + "{written}{gap}{each("gold", "1")}"
+  examples = read(line) catch _ {
+    expect written.contains(",") or line.starts_with("Ring ")
+    return
+  }
+
+  expect examples.map(it => it.score) == [meant]
+}
+
+test "a name may be a number" {
+  expect read(each("17,92,gold", "17, 92, gold", "17, 92,gold", "17;92; gold"))
+    == [Example { name: "17", score: 92.0, is_gold: true }]
+}
