@@ -5,12 +5,13 @@ import csv
 import ./examples { Example, max_pebbles, too_many }
 import ./score
 
-pub type Fault = bad_shape | bad_score(Text) | bad_answer(Text) | over_limit
+pub type Fault = bad_shape | doubtful_comma | bad_score(Text) | bad_answer(Text) | over_limit
 pub data BadLine { number: Int, fault: Fault }
 
 pub fn BadLine.message(self) -> Text {
   reason = match @fault {
     :bad_shape => "Write a score and an answer, with a name before them if you like."
+    :doubtful_comma => "A comma between two digits could be part of the score. Write a score such as 1250 or 0.75, and put a space after the comma that ends a name."
     :bad_score(cell) =>
       "“{cell}” isn’t a score. Write one such as 72 or 0.85, within a million of zero."
     :bad_answer(cell) => "“{cell}” isn’t an answer. Write gold or pyrite."
@@ -27,7 +28,7 @@ pub fn read(text: Str) -> List<Example> {
   var found = List<Example>(), is_first = true
   for index, line in lines_of(text) {
     number = index + 1
-    cells = cells_of(line) else fail BadLine { number, fault: :bad_shape }
+    cells = cells_of(line) catch fault { fail BadLine { number, fault } }
     if cells.all(cell => cell.is_empty()) { continue }
     is_skipped = is_first and is_heading(cells)
     is_first = false
@@ -47,7 +48,7 @@ fn lines_of(text: Str) -> List<Text> {
 
 // A name or a score may have a comma in it, but an answer can't, so a line's last separator is the
 // real one. A line that has none is split at its spaces.
-fn cells_of(line: Str) -> List<Text>? {
+fn cells_of(line: Str) -> List<Text> {
   trimmed = if lacks_answer(line) { line } else { line.trim() }
   at = trimmed.bytes.find_last_where(byte => byte is ',' | ';' | '\t') else return words_of(trimmed)
   separator: csv.Separator = match trimmed[at] {
@@ -56,8 +57,18 @@ fn cells_of(line: Str) -> List<Text>? {
     else => '\t'
   }
 
-  rows = csv.rows(csv.repair(trimmed, separator), separator) catch _ { return none }
-  (try rows.first()).map(cell => Text(cell.trim()))
+  rows = csv.rows(csv.repair(trimmed, separator), separator) catch _ { fail Fault.bad_shape }
+  cells = rows.first() else fail Fault.bad_shape
+  if separator == ',' and may_split_a_score(cells) { fail Fault.doubtful_comma }
+  cells.map(cell => Text(cell.trim()))
+}
+
+// Whoever types "1,250, gold" puts a space by the commas that separate, so the first may not be
+// one.
+fn may_split_a_score(cells: [Text]) -> Bool {
+  [left, right, answer] = cells else return false
+  (some(before), some(after)) = (left.bytes.last(), right.bytes.first()) else return false
+  before.is_digit() and after.is_digit() and (right.ends_with(" ") or answer.starts_with(" "))
 }
 
 // In such a row from a spreadsheet, the last tab is all that's left of the answer. Without it, a
