@@ -79,6 +79,22 @@ test "two tabs add to the same examples, and neither can undo the other's work" 
   expect heaps(second) == "1 0 2 3"
 }
 
+test "a list that was opened before another tab's change says so before it replaces that" {
+  first = open_examples()
+  first.click("Paste or edit a list")
+  expect first.count(role(:alert)) == 0
+  second = open_still()
+  second.click("Your examples")
+  add_example(second, "80", "Gold")
+  expect first.has_text(role(:alert), "Another tab has changed the examples")
+  expect not first.is_visible("Wash these")
+
+  first.click("Replace them anyway")
+  expect heaps(second) == "1 0 1 2"
+  first.click("Undo")
+  expect heaps(second) == "1 0 1 3"
+}
+
 test "saved examples that can't be read don't stop the page" {
   tab = open_still()
   tab.store(:local, "examples", `{"examples": [{"score": 1e30, "is_gold": true}]}`)
