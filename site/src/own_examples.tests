@@ -95,6 +95,30 @@ test "a list that was opened before another tab's change says so before it repla
   expect heaps(second) == "1 0 1 3"
 }
 
+// A tab that was frozen, or in the back/forward cache, can miss another's save.
+test "no change is saved over examples that this tab hasn't shown" {
+  tab = open_examples()
+  change =
+    each("Add the example", "Remove Cap", "Remove all", "Undo", "Wash these", "Load a sample")
+  tab.type("Score", "70")
+  if change == "Load a sample" { tab.click("Remove all") }
+  if change == "Wash these" {
+    tab.click("Paste or edit a list")
+    tab.type("List of examples", "70 gold")
+  }
+
+  theirs = `{"examples":[{"name":"Coin","score":12.000000,"is_gold":true}]}`
+  tab.store(:local, "examples", theirs, is_heard: false)
+  tab.click(change)
+  expect tab.stored(:local, "examples") == theirs
+
+  // The person is told, sees the newer examples, and keeps what they typed.
+  expect tab.has_text(css("body"), "Another tab has changed the examples")
+  expect tab.texts(css(".examples tbody td"))[0] == "Coin"
+  expect tab.value("Score") == "70" and tab.is_disabled("Undo")
+  if change == "Wash these" { expect tab.value("List of examples") == "70 gold" }
+}
+
 test "saved examples that can't be read don't stop the page" {
   tab = open_still()
   tab.store(:local, "examples", `{"examples": [{"score": 1e30, "is_gold": true}]}`)
@@ -221,4 +245,8 @@ test "examples can still be washed when the browser has no room to save them" {
   tab.click("Load a sample")
   expect heaps(tab) == "11 1 5 5"
   expect tab.has_text(css("body"), "couldn't be saved")
+  add_example(tab, "99", "Gold")
+  expect heaps(tab) == "11 1 5 6"
+  tab.click("Undo")
+  expect heaps(tab) == "11 1 5 5"
 }
