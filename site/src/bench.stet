@@ -56,10 +56,12 @@ pub fn raise_gate() { move_gate(@curve.next_up(@cutoff) else return) }
 pub fn lower_gate() { move_gate(@curve.next_down(@cutoff) else return) }
 
 // A new list may be on another scale altogether. If the gate would be off it, that starts afresh.
-pub fn start_over_with(entries: List<Example>) {
-  notebook.replace_all(entries)
+// Returns false if the notebook turned the list down.
+pub fn start_over_with(entries: List<Example>) -> ignorable Bool {
+  if not notebook.replace_all(entries) { return false }
   if @gates.get(@source) != some(@cutoff) { _ = @gates.swap_remove(@source) }
   @wanted_copies = 1
+  true
 }
 
 pub fn set_up(chosen: Lesson) {

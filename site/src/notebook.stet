@@ -1,6 +1,7 @@
 // The teacher's examples, which are kept in this browser.
 import json { Json }
 import storage
+import widgets/toasts
 import extra/undo as history
 
 import ./rules/examples { Example, max_pebbles }
@@ -18,17 +19,35 @@ pub live is_full = @entries.size >= max_pebbles
 pub live is_unreadable = @saved.is_unreadable
 pub live can_undo = @past.can_undo()
 
-pub fn replace_all(examples: List<Example>) {
-  if examples == @entries { return }
-  @past.record(@saved.value)
-  @saved.set(Notebook { examples })
+// Every change is saved here. A tab that was frozen may have missed another's save, and then this
+// shows the newer examples, keeps them, and returns false.
+fn save(examples: List<Example>) -> Bool {
+  shown = copy @entries
+  is_saved = @saved.change(newest => {
+    if newest.examples != shown { return false }
+    newest.examples = examples
+    true
+  })
+
+  if not is_saved {
+    toasts.show("Another tab has changed the examples. Look them over, and try again.", kind: :warning)
+  }
+
+  is_saved
 }
 
-pub fn add(example: Example) { replace_all(@entries + [example]) }
+pub fn replace_all(examples: List<Example>) -> ignorable Bool {
+  before = copy @saved.value
+  if not save(examples) { return false }
+  if examples != before.examples { @past.record(before) }
+  true
+}
+
+pub fn add(example: Example) -> Bool { replace_all(@entries + [example]) }
 
 pub fn remove(position: Int) { replace_all(@entries[..position] + @entries[position + 1..]) }
 
 pub fn undo() {
   var notebook = copy @saved.value
-  if @past.undo(edit notebook) { @saved.set(notebook) }
+  if @past.undo(edit notebook) { _ = save(notebook.examples) }
 }

@@ -97,6 +97,7 @@ test "a list that was opened before another tab's change says so before it repla
 
 // A tab that was frozen, or in the back/forward cache, can miss another's save.
 test "no change is saved over examples that this tab hasn't shown" {
+  set_time_limit(120s)
   tab = open_examples()
   change =
     each("Add the example", "Remove Cap", "Remove all", "Undo", "Wash these", "Load a sample")

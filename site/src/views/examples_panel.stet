@@ -44,8 +44,8 @@ view ExampleForm() {
       return
     }
 
-    notebook.add(Example { name: @name.trim(), score: entered, is_gold: @answer == :gold })
-    (@name, @typed_score, @problem) = ("", "", "")
+    example = Example { name: @name.trim(), score: entered, is_gold: @answer == :gold }
+    if notebook.add(example) { (@name, @typed_score, @problem) = ("", "", "") }
   }
 
   <form class="example-form" on.submit={add()}>

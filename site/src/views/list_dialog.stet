@@ -20,6 +20,8 @@ pub view ListDialog() {
 view Editor(on.close) {
   var draft = if notebook.entries.is_empty() { "" } else { listing.write(notebook.entries) }
   var problem = ""
+  var opened_with = notebook.entries
+  live is_outdated = notebook.entries != @opened_with
 
   action load(file: File) {
     restart if running
@@ -37,8 +39,7 @@ view Editor(on.close) {
       return
     }
 
-    bench.start_over_with(examples)
-    on.close()
+    if bench.start_over_with(examples) { on.close() }
   }
 
   // A stray click outside mustn't throw away a long list, so this isn't a plain Dialog.
@@ -64,6 +65,11 @@ view Editor(on.close) {
         ></textarea>
       </uploads.DropZone>
       if not @problem.is_empty() { <p class="problem" role="alert">{@problem}</p> }
+      if @is_outdated {
+        <p class="problem" role="alert">
+          "Another tab has changed the examples since this list was opened. Cancel keeps its changes."
+        </p>
+      }
       <footer>
         <uploads.FileButton
           accept=".csv,.tsv,.txt"
@@ -73,7 +79,12 @@ view Editor(on.close) {
           "Open a file"
         </uploads.FileButton>
         <button type="button" on.click={on.close()}>"Cancel"</button>
-        <button class="primary">"Wash these"</button>
+        // These are two buttons, so that a double click on one can't go on to press the other.
+        if @is_outdated {
+          <button class="primary">"Replace them anyway"</button>
+        } else {
+          <button class="primary">"Wash these"</button>
+        }
       </footer>
     </form>
   </dialog.AlertDialog>
