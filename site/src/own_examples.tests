@@ -220,6 +220,12 @@ test "the example that's removed is the one that was clicked, however the table 
   expect heaps(tab) == "1 0 0 1"
 }
 
+test "a double click on Remove leaves the next example alone" {
+  tab = open_examples()
+  tab.double_click("Remove Ring")
+  expect rows(tab).map(row => row.first_bytes(3)) == ["Cha", "Cap", "Nai"]
+}
+
 test "the sample can be loaded, removed and brought back" {
   tab = open_still()
   tab.click("Your examples")
