@@ -226,6 +226,23 @@ test "a double click on Remove leaves the next example alone" {
   expect rows(tab).map(row => row.first_bytes(3)) == ["Cha", "Cap", "Nai"]
 }
 
+test "a double click removes one example from any row, in any order, even among twins" {
+  set_time_limit(120s)
+  tab = open_still()
+  tab.click("Your examples")
+  paste_list(tab, "Cap 5 no\nCap 5 no\nRing 90 yes\nNail 20 no")
+  for _ in 0..each(0, 1, 2) { tab.click(css(".examples th button", text: "Test score")) }
+  (before, row) = (rows(tab), each(0..3))
+  tab.double_click(css(".examples tbody tr:nth-child({row + 1}) button"))
+  expect rows(tab) == before[..row] + before[row + 1..]
+}
+
+test "the keyboard goes on to the next row's Remove" {
+  tab = open_examples()
+  tab.press_in("Remove Chain", "enter")
+  expect tab.is_focused("Remove Cap")
+}
+
 test "the sample can be loaded, removed and brought back" {
   tab = open_still()
   tab.click("Your examples")
