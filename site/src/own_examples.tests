@@ -220,9 +220,14 @@ test "the example that's removed is the one that was clicked, however the table 
   expect heaps(tab) == "1 0 0 1"
 }
 
-test "a double click on Remove leaves the next example alone" {
+test "a double click or tap on Remove leaves the next example alone" {
   tab = open_examples()
-  tab.double_click("Remove Ring")
+  if each(true, false) {
+    tab.double_click("Remove Ring")
+  } else {
+    for _ in 0..2 { tab.tap(css(".examples tbody tr:first-child button")) }
+  }
+
   expect rows(tab).map(row => row.first_bytes(3)) == ["Cha", "Cap", "Nai"]
 }
 
@@ -231,6 +236,9 @@ test "a double click removes one example from any row, in any order, even among 
   tab = open_still()
   tab.click("Your examples")
   paste_list(tab, "Cap 5 no\nCap 5 no\nRing 90 yes\nNail 20 no")
+
+  // Left alone, the gate would follow the middle of the scale as that shrank.
+  enter(tab, "Cutoff", "10")
   for _ in 0..each(0, 1, 2) { tab.click(css(".examples th button", text: "Test score")) }
   (before, row) = (rows(tab), each(0..3))
   tab.double_click(css(".examples tbody tr:nth-child({row + 1}) button"))
@@ -241,6 +249,9 @@ test "the keyboard goes on to the next row's Remove" {
   tab = open_examples()
   tab.press_in("Remove Chain", "enter")
   expect tab.is_focused("Remove Cap")
+  tab.click(css(".examples th button", text: "Example"))
+  tab.press_in("Remove Nail", "enter")
+  expect tab.is_focused("Remove Ring")
 }
 
 test "the sample can be loaded, removed and brought back" {

@@ -46,6 +46,13 @@ pub view ExamplesTable() {
   live rows = List.filled_by(notebook.entries.size, position => row_at(position))
   live table = data_table.table(@rows, row => "{row.position}", columns)
 
+  // The focus goes on to the row that moves up.
+  fn remove(position: Int) {
+    place = @table.positions.find(position) else panic("its button was on this page")
+    notebook.remove(position)
+    if @table.positions.get(place) is some(next) { Window.focus("remove-{next}") }
+  }
+
   <section class="examples" aria-label="Table of examples" tabindex="-1">
     <h2>"Where each example lands"</h2>
     <DataTable table={@table} label="Examples">
@@ -53,7 +60,7 @@ pub view ExamplesTable() {
         match field {
           "score" => "{score.text(row.score)}"
           "heap" => <span class.mistake={row.is_mistake}>{row.heap}</span>
-          "actions" => <RemoveButton row={row}/>
+          "actions" => <RemoveButton row={row} on.remove={remove(row.position)}/>
           else => "{@table.cell_text(row, field)}"
         }
       }
@@ -65,11 +72,15 @@ pub view ExamplesTable() {
   </section>
 }
 
-view RemoveButton(row: Row) {
+// The next example takes over a removed one's row. The key gives it a new button, so that the page
+// drops the rest of a double click or tap.
+view RemoveButton(row: Row, on.remove) {
   <button
+    key={notebook.entries.size}
+    id="remove-{row.position}"
     class="icon ghost small"
     aria-label="Remove {row.name}"
-    on.click={notebook.remove(row.position)}
+    on.click={on.remove()}
   >
     <Icon name={icons.x}/>
   </button>
