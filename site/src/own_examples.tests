@@ -211,6 +211,19 @@ test "the table says where each example lands, unless the heaps are mixed" {
   expect tab.count(css(".examples .mistake")) == 0
 }
 
+fn search(tab: BrowserTab, words: Str) -> List<Text> {
+  tab.type(css(".examples input[type=search]"), words)
+  wait(1s)
+  rows(tab).filter(row => row.contains(" | "))
+}
+
+test "a search for 50 doesn't find 92.5" {
+  tab = open_still()
+  tab.click("Your examples")
+  paste_list(tab, "Ring 50 gold\nCap 92.5 pyrite")
+  expect search(tab, "50").map(row => row.first_bytes(4)) == ["Ring"]
+}
+
 test "the example that's removed is the one that was clicked, however the table is sorted" {
   tab = open_examples()
   tab.click(css(".examples th button", text: "Example"))
