@@ -224,6 +224,19 @@ test "a search for 50 doesn't find 92.5" {
   expect search(tab, "50").map(row => row.first_bytes(4)) == ["Ring"]
 }
 
+test "a search finds just the rows that show what's typed, and scores sort as numbers" {
+  set_time_limit(120s)
+  tab = open_still()
+  tab.click("Your examples")
+  paste_list(tab, "A 1000000 y\nB 9 n\nC 0.000001 y\nD -20 n\nE 1250.5 y\nF 0 n\nG -0.25 n")
+  tab.click(css(".examples th button", text: "Test score"))
+  all = rows(tab)
+  expect all.map(row => row.first_bytes(1)).join("") == "DGFCBEA"
+  for words in ["0", "00", ".", "-", "50", "1250.5", "0.000001", "1000000", "9.0", "1e", "Gold"] {
+    expect search(tab, words) == all.filter(row => row.contains(words))
+  }
+}
+
 test "the example that's removed is the one that was clicked, however the table is sorted" {
   tab = open_examples()
   tab.click(css(".examples th button", text: "Example"))
