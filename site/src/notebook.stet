@@ -1,8 +1,8 @@
 // The teacher's examples, which are kept in this browser.
 import json { Json }
 import storage
-import widgets/toasts
 import extra/undo as history
+import widgets/toasts
 
 import ./rules/examples { Example, max_pebbles }
 
@@ -30,7 +30,10 @@ fn save(examples: List<Example>) -> Bool {
   })
 
   if not is_saved {
-    toasts.show("Another tab has changed the examples. Look them over, and try again.", kind: :warning)
+    toasts.show(
+      "Another tab has changed the examples. Look them over, and try again.",
+      kind: :warning,
+    )
   }
 
   is_saved

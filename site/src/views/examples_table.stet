@@ -10,12 +10,22 @@ import ../rules/listing
 import ../rules/score { Score }
 import ../rules/wash { heap_of }
 
-data Row { position: Int, name: Text, score: Score, answer: Text, heap: Text, is_mistake: Bool }
+// The table sorts by `score`. It searches `written_score`, which has no spare zeros to match.
+data Row {
+  position: Int,
+  name: Text,
+  score: Score,
+  written_score: Text,
+  answer: Text,
+  heap: Text,
+  is_mistake: Bool,
+}
+
 Row is fields.Fields
 
 const columns = [
   data_table.column("name", "Example", cell_class: "wrap"),
-  data_table.column("score", "Test score"),
+  data_table.column("score", "Test score", searchable: false, also_shows: ["written_score"]),
   data_table.column("answer", "Truth"),
   data_table.column("heap", "Lands in", filter: true),
   data_table.actions_column("Remove"),
@@ -27,7 +37,16 @@ fn row_at(position: Int) -> Row {
   heap = heap_of(example.pebble(), bench.cutoff)
   name = if example.name.is_empty() { "Pebble {position + 1}" } else { example.name }
   pool = if heap.is_in_pan { "The pan" } else { "Downstream" }
-  row = Row { position, name, score: example.score, answer: "?", heap: pool, is_mistake: false }
+  row = Row {
+    position,
+    name,
+    score: example.score,
+    written_score: score.text(example.score),
+    answer: "?",
+    heap: pool,
+    is_mistake: false,
+  }
+
   if not bench.is_separated { return row }
   Row {
     ..row,
@@ -58,7 +77,7 @@ pub view ExamplesTable() {
     <DataTable table={@table} label="Examples">
       view cell(row, field) {
         match field {
-          "score" => "{score.text(row.score)}"
+          "score" => "{row.written_score}"
           "heap" => <span class.mistake={row.is_mistake}>{row.heap}</span>
           "actions" => <RemoveButton row={row} on.remove={remove(row.position)}/>
           else => "{@table.cell_text(row, field)}"
