@@ -89,3 +89,14 @@ test "a tie can be seen even where the label stands" {
   expect tab.texts(css(".advice b")) == ["Joint cheapest: cutoff 60, for $2"]
   expect dot_at(tab, 0.125, 0.75) == "green"
 }
+
+test "a long run of ties shows green" {
+  tab = open_still()
+  tab.click("Your examples")
+
+  // When a miss is free, each cutoff from the pyrite up to the last nugget costs nothing.
+  paste_list(tab, "500 n\n" + List.filled_by(500, i => "{501 + i} y").join("\n"))
+  enter(tab, "Cost of a missed nugget", "0")
+  wait(100ms)
+  expect dot_at(tab, 0.3, 0.0) == "green"
+}
