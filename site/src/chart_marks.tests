@@ -100,3 +100,27 @@ test "a long run of ties shows green" {
   wait(100ms)
   expect dot_at(tab, 0.3, 0.0) == "green"
 }
+
+test "ties are green on both curves, however close together they are" {
+  set_time_limit(120s)
+  tab = open_still()
+  tab.click("Your examples")
+  count = each(20, 50, 100, 400)
+  paste_list(
+    tab,
+    "500 n\n" + List.filled_by(count, i => "{500 + (i + 1) * 400 / count} y").join("\n"),
+  )
+  enter(tab, "Cost of a missed nugget", "0")
+  tab.click("Go there")
+  wait(100ms)
+
+  // The scale runs from 450 to 900, and these ties are at a tenth, a half and 7 tenths of the gold.
+  expect [540.0, 700.0, 780.0].all(cutoff => dot_at(tab, (cutoff - 450.0) / 450.0, 0.0) == "green")
+  tab.click("ROC curve")
+  wait(100ms)
+  for up in [0.9, 0.5, 0.3] {
+    box = tab.bounding_box(chart)
+    color = tab.color_at(chart, 52.0, box.height - 36.0 - (box.height - 46.0) * up)
+    expect (color.r, color.g, color.b) == (127, 227, 189)
+  }
+}
