@@ -1,11 +1,11 @@
 // Paints a graph of every cutoff, with marks for the gate and for the cheapest.
 import browser
-import math { pi }
+import math { pi, tau }
 
 import ../scene/graph { Graph }
-import ../scene/shapes { Oval, Point }
+import ../scene/shapes { Point }
 import ./drawing {
-  Pen, fill, label_stride, line, set_font, stroke, tag, trace_oval, trace_path, write, write_tick,
+  Pen, fill, label_stride, line, set_font, stroke, tag, trace_path, write, write_tick,
 }
 
 const faint = "#a9b5ab"
@@ -80,13 +80,23 @@ fn marks(pen: Pen, graph: Graph) {
   tag(pen, "Cheapest", flag, cheapest_color, (frame.left(), frame.width))
 
   // On the ROC curve a tie can fall where the label is, so the dots go on last.
-  for point in graph.tied { dot(pen, point, 4.0, cheapest_color) }
-  dot(pen, best, 7.0, cheapest_color)
-  if graph.gate.y >= frame.top() { dot(pen, graph.gate, 4.0, "#ffffff") }
+  dots(pen, graph.tied, 4.0, cheapest_color)
+  dots(pen, [best], 7.0, cheapest_color)
+  if graph.gate.y >= frame.top() { dots(pen, [graph.gate], 4.0, "#ffffff") }
 }
 
-fn dot(pen: Pen, at: Point, radius: F64, color: Str) {
-  trace_oval(pen, Oval { x: at.x, y: at.y, rx: radius, ry: radius })
+// All the rims go on first. Otherwise each of a close run of dots would blot out the one before.
+fn dots(pen: Pen, points: [Point], radius: F64, color: Str) {
+  discs(pen, points, radius + 0.75, "#152220")
+  discs(pen, points, radius - 0.75, color)
+}
+
+fn discs(pen: Pen, points: [Point], radius: F64, color: Str) {
+  pen.begin_path()
+  for at in points {
+    pen.move_to(at.x + radius, at.y)
+    pen.arc(at.x, at.y, radius, 0, tau)
+  }
+
   fill(pen, color)
-  stroke(pen, "#152220", 1.5)
 }
