@@ -12,7 +12,7 @@ import ../rules/wash { heap_of }
 
 // The table sorts by `score`. It searches `written_score`, which has no spare zeros to match.
 data Row {
-  position: Int,
+  position: Size,
   name: Text,
   score: Score,
   written_score: Text,
@@ -32,7 +32,7 @@ const columns = [
 ]
 
 // While the heaps are mixed, the rows don't hold the truth, so sorting or searching can't show it.
-fn row_at(position: Int) -> Row {
+fn row_at(position: Size) -> Row {
   example = notebook.entries[position]
   heap = heap_of(example.pebble(), bench.cutoff)
   name = if example.name.is_empty() { "Pebble {position + 1}" } else { example.name }
@@ -66,7 +66,7 @@ pub view ExamplesTable() {
   live table = data_table.table(@rows, row => "{row.position}", columns)
 
   // The focus goes on to the row that moves up.
-  fn remove(position: Int) {
+  fn remove(position: Size) {
     place = @table.positions.find(position) else panic("its button was on this page")
     notebook.remove(position)
     if @table.positions.get(place) is some(next) { Window.focus("remove-{next}") }
