@@ -22,6 +22,8 @@ pub fn rates(tab: BrowserTab) -> Text { tab.texts(css(".rates dd")).join(" ") }
 
 pub fn verdict(tab: BrowserTab) -> Text { tab.texts(css(".verdict p")).join(" ") }
 
+pub fn cheapest(tab: BrowserTab) -> Text { tab.texts(css(".advice b")).join(" ") }
+
 pub fn enter(tab: BrowserTab, field: Str, text: Str) {
   tab.type(field, text)
   tab.press("enter")
@@ -47,6 +49,13 @@ pub fn open_examples() -> BrowserTab {
   add_example(tab, "60", "Gold", name: "Chain")
   add_example(tab, "60", "Pyrite", name: "Cap")
   add_example(tab, "5", "Pyrite", name: "Nail")
+  tab
+}
+
+pub fn open_sample() -> BrowserTab {
+  tab = open_still()
+  tab.click("Your examples")
+  tab.click("Load a sample")
   tab
 }
 
