@@ -144,3 +144,33 @@ test "a name may be a number" {
   expect read(each("17,92,gold", "17, 92, gold", "17, 92,gold", "17;92; gold"))
     == [Example { name: "17", score: 92.0, is_gold: true }]
 }
+
+fn refusal(list: Str) -> Text {
+  _ = read(list) catch bad { return bad.message() }
+  "It wasn't refused."
+}
+
+test "a column that's titled as the score is the one that's washed, or the list is refused" {
+  title = each("score", "SCORE", "Y_Score", "Test scores (0-1)")
+  separator = each(",", ", ", ";", "\t")
+
+  // These are every order of three columns and of two, by their places in the rows below.
+  order = each("012", "021", "102", "120", "201", "210", "12", "21")
+  rows: List<List<Text>> = [["id", title, "truth"], ["17", "1", "0"], ["18", "0", "1"]]
+  lines = rows.map(row => order.bytes.map(place => row[place - '0']).join(separator))
+  blank_lines = each(0, 2)
+  list = "\n".repeat(blank_lines) + lines.join("\n")
+  if order[order.size - 2] != '1' {
+    expect refusal(list).starts_with("Line {blank_lines + 1}: ")
+    expect refusal(list).ends_with("The order is name, score, answer.")
+  } else if order.ends_with("2") {
+    expect read(list).map(it => it.score) == [1.0, 0.0]
+  } else {
+    expect read(list) fails BadLine { fault: :bad_answer("17"), .. }
+  }
+}
+
+test "a heading is let be if no title says score, or if the right one does too" {
+  heading = each("reading,id,answer", "Scorer,Score,Answer", "name;score;Scored as gold?")
+  expect read("{heading}\nOld ring,0.75,gold") == [ring]
+}
