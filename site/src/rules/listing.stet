@@ -5,13 +5,22 @@ import csv
 import ./examples { Example, max_pebbles, too_many }
 import ./score
 
-pub type Fault = bad_shape | doubtful_comma | bad_score(Text) | bad_answer(Text) | over_limit
+pub type Fault =
+  | bad_shape
+  | doubtful_comma
+  | misplaced_score
+  | bad_score(Text)
+  | bad_answer(Text)
+  | over_limit
+
 pub data BadLine { number: Int, fault: Fault }
 
 pub fn BadLine.message(self) -> Text {
   reason = match @fault {
     :bad_shape => "Write a score and an answer, with a name before them if you like."
     :doubtful_comma => "A comma between two digits could be part of the score. Write a score such as 1250 or 0.75, and put a space after the comma that ends a name."
+    :misplaced_score =>
+      "This heading has the score in the wrong column. The order is name, score, answer."
     :bad_score(cell) =>
       "“{cell}” isn’t a score. Write one such as 72 or 0.85, within a million of zero."
     :bad_answer(cell) => "“{cell}” isn’t an answer. Write gold or pyrite."
@@ -32,7 +41,11 @@ pub fn read(text: Str) -> List<Example> {
     if cells.all(cell => cell.is_empty()) { continue }
     is_skipped = is_first and is_heading(cells)
     is_first = false
-    if is_skipped { continue }
+    if is_skipped {
+      if misplaces_score(cells) { fail BadLine { number, fault: :misplaced_score } }
+      continue
+    }
+
     if found.size == max_pebbles { fail BadLine { number, fault: :over_limit } }
     found.push(example_from(cells) catch fault { fail BadLine { number, fault } })
   }
@@ -89,6 +102,12 @@ fn is_heading(cells: [Text]) -> Bool {
   2 <= cells.size <= 3
     and cells.all(cell => not without_note(cell).bytes.any(byte => byte.is_digit()))
     and answer_for(cells[cells.size - 1]) is none
+}
+
+// Columns go by their order, so under such a heading something else would be washed as the score.
+fn misplaces_score(titles: [Text]) -> Bool {
+  says_score = titles.map(title => title.lower_ascii().contains("score"))
+  says_score.has(true) and says_score is not [.., true, _]
 }
 
 // A column's title may end in a note, as "Score (0-100)" does.
