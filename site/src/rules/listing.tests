@@ -174,3 +174,7 @@ test "a heading is let be if no title says score, or if the right one does too" 
   heading = each("reading,id,answer", "Scorer,Score,Answer", "name;score;Scored as gold?")
   expect read("{heading}\nOld ring,0.75,gold") == [ring]
 }
+
+test "a bracket that closes nothing doesn't make a first line's score into a note" {
+  expect read("Ring, (big) 92 gold)\n5 no") fails BadLine { number: 1, .. }
+}
