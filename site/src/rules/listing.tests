@@ -178,3 +178,25 @@ test "a heading is let be if no title says score, or if the right one does too" 
 test "a bracket that closes nothing doesn't make a first line's score into a note" {
   expect read("Ring, (big) 92 gold)\n5 no") fails BadLine { number: 1, .. }
 }
+
+fn has_digit_outside_brackets(line: Str) -> Bool {
+  var depth = 0
+  for byte in line.bytes {
+    if byte == '(' { depth += 1 }
+    if byte == ')' and depth > 0 { depth -= 1 }
+    if byte.is_digit() and depth == 0 { return true }
+  }
+
+  false
+}
+
+test "no line with a digit outside brackets is left out, however its brackets fall" {
+  var lines: List<Text> = [""]
+  for _ in 0..6 {
+    lines = lines.flat_map(line => ["(", ")", "9", ","].map(key => "{line}{key}"))
+    for line in lines.filter(it => has_digit_outside_brackets(it)) {
+      examples = read("{line}\n5 no") catch _ { continue }
+      expect (line, examples.size) == (line, 2)
+    }
+  }
+}
