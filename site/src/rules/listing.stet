@@ -112,7 +112,15 @@ fn misplaces_score(titles: [Text]) -> Bool {
 
 // A column's title may end in a note, as "Score (0-100)" does.
 fn without_note(title: Str) -> Str {
-  if title.ends_with(")") { title.cut_last('(').0 } else { title }
+  if not title.ends_with(")") { return title }
+  var depth = 0
+  for at, byte in reverse title.bytes {
+    if byte == ')' { depth += 1 }
+    if byte == '(' { depth -= 1 }
+    if depth == 0 { return title[..at] }
+  }
+
+  title
 }
 
 fn example_from(cells: [Text]) -> Example {

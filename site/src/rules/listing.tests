@@ -86,7 +86,12 @@ test "no slip of the keys makes an example vanish, on whichever line it is" {
 }
 
 test "a heading may have notes in brackets, with numbers in them" {
-  heading = each("Name, Test score, True answer", "Score (0-100)\tGold? (1/0)", "No;Reading;Truth")
+  heading = each(
+    "Name, Test score, True answer",
+    "Score (0-100)\tGold? (1/0)",
+    "No;Reading;Truth",
+    "a) Score (log(x) 1-5),b) Truth",
+  )
   expect read("{heading}\nOld ring,0.75,gold") == [ring]
 }
 
