@@ -198,7 +198,7 @@ fn has_digit_outside_brackets(line: Str) -> Bool {
 test "no line with a digit outside brackets is left out, however its brackets fall" {
   var lines: List<Text> = [""]
   for _ in 0..6 {
-    lines = lines.flat_map(line => ["(", ")", "9", ","].map(key => "{line}{key}"))
+    lines = lines.flat_map(line => ["(", ")", "1", ","].map(key => "{line}{key}"))
     for line in lines.filter(it => has_digit_outside_brackets(it)) {
       examples = read("{line}\n5 no") catch _ { continue }
       expect (line, examples.size) == (line, 2)
