@@ -50,3 +50,53 @@ test "a skipped heading can't have the score in another column either" {
   expect tab.texts(role(:alert)) == [wrong_order] and not tab.is_visible(skip)
   expect heaps(tab) == "11 1 5 5"
 }
+
+test "whatever is wrong with the first line that isn't blank, it can be skipped" {
+  set_time_limit(120s)
+  tab = open_sample()
+
+  // These have a bad score, a bad answer, too few cells, too many, a doubtful comma, a stray quote
+  // and a blank answer.
+  first_lines = [
+    "Student,Test 1,Passed", "Year,2027,Result", "Results", "Class,id,Score,Passed",
+    "Form 1,2nd score, Passed", `Size 5",Score,Passed`, "id\t2027\t",
+  ]
+
+  for i, line in first_lines {
+    paste_list(tab, "\n,,\n{line}\nRing {i},92,gold")
+    expect tab.has_text(role(:alert), "Line 3: ")
+    tab.click(skip)
+    expect names(tab) == ["Ring {i}"]
+  }
+}
+
+test "no later line can be skipped, whatever comes before it" {
+  tab = open_sample()
+  for first_line in ["name,score,answer", "Ring,92,gold"] {
+    paste_list(tab, "{first_line}\n\nStudent,Test 1,Passed\nCap,5,no")
+    expect tab.has_text(role(:alert), "Line 3: ") and not tab.is_visible(skip)
+    tab.click("Cancel")
+  }
+
+  expect heaps(tab) == "11 1 5 5"
+}
+
+test "the offer to skip a line is only for the text that was refused" {
+  tab = open_sample()
+  paste_list(tab, "Student,Test 1,Passed")
+  expect tab.is_visible(skip)
+  tab.type("List of examples", "Ring,92,gold\nCap,5,no")
+  expect not tab.is_visible(skip)
+  tab.click("Wash these")
+  expect names(tab) == ["Ring", "Cap"]
+}
+
+test "a double click on the offer doesn't save over examples that this tab hasn't shown" {
+  tab = open_sample()
+  paste_list(tab, "Student,Test 1,Passed\nAnn,70,yes")
+  theirs = `{"examples":[{"name":"Coin","score":12.000000,"is_gold":true}]}`
+  tab.store(:local, "examples", theirs, is_heard: false)
+  tab.double_click(skip)
+  expect tab.stored(:local, "examples") == theirs
+  expect tab.has_text(role(:alert), "Another tab has changed the examples since")
+}
