@@ -13,7 +13,8 @@ pub type Fault =
   | bad_answer(Text)
   | over_limit
 
-pub data BadLine { number: Int, fault: Fault }
+// `may_be_heading` is for the first line that isn't blank, when it was refused as an example.
+pub data BadLine { number: Int, fault: Fault, may_be_heading: Bool = false }
 
 pub fn BadLine.message(self) -> Text {
   reason = match @fault {
@@ -30,24 +31,30 @@ pub fn BadLine.message(self) -> Text {
   "Line {@number}: {reason}"
 }
 
-// One bad line fails the whole list, since leaving it out would quietly change every figure.
-pub fn read(text: Str) -> List<Example> {
+// One bad line fails the whole list, since leaving it out would quietly change every figure. With
+// `has_heading`, the first line that isn't blank is the heading, whatever it looks like.
+pub fn read(text: Str, has_heading: Bool = false) -> List<Example> {
   claim if succeeds { result.size <= max_pebbles }
 
-  var found = List<Example>(), is_first = true
+  var found = List<Example>(), has_begun = false
   for index, line in lines_of(text) {
-    number = index + 1
-    cells = cells_of(line) catch fault { fail BadLine { number, fault } }
+    (number, is_first) = (index + 1, not has_begun)
+    cells = cells_of(line) catch fault {
+      if not (is_first and has_heading) { fail BadLine { number, fault, may_be_heading: is_first } }
+      rough_cells_of(line)
+    }
+
     if cells.all(cell => cell.is_empty()) { continue }
-    is_skipped = is_first and is_heading(cells)
-    is_first = false
-    if is_skipped {
+    has_begun = true
+    if is_first and (has_heading or is_heading(cells)) {
       if misplaces_score(cells) { fail BadLine { number, fault: :misplaced_score } }
       continue
     }
 
     if found.size == max_pebbles { fail BadLine { number, fault: :over_limit } }
-    found.push(example_from(cells) catch fault { fail BadLine { number, fault } })
+    found.push(example_from(cells) catch fault {
+      fail BadLine { number, fault, may_be_heading: is_first }
+    })
   }
 
   found
@@ -59,21 +66,31 @@ fn lines_of(text: Str) -> List<Text> {
   unmarked.replace("\r\n", "\n").replace("\r", "\n").lines().map(line => Text(line))
 }
 
-// A name or a score may have a comma in it, but an answer can't, so a line's last separator is the
-// real one. A line that has none is split at its spaces.
+// A line that has no separator is split at its spaces.
 fn cells_of(line: Str) -> List<Text> {
   trimmed = if lacks_answer(line) { line } else { line.trim() }
-  at = trimmed.bytes.find_last_where(byte => byte is ',' | ';' | '\t') else return words_of(trimmed)
-  separator: csv.Separator = match trimmed[at] {
-    ',' => ','
-    ';' => ';'
-    else => '\t'
-  }
-
+  separator = separator_of(trimmed) else return words_of(trimmed)
   rows = csv.rows(csv.repair(trimmed, separator), separator) catch _ { fail Fault.bad_shape }
   cells = rows.first() else fail Fault.bad_shape
   if separator == ',' and may_split_a_score(cells) { fail Fault.doubtful_comma }
   cells.map(cell => Text(cell.trim()))
+}
+
+// A heading's titles needn't be as well formed as an example's cells, so this never fails.
+fn rough_cells_of(line: Str) -> List<Text> {
+  trimmed = line.trim()
+  separator = separator_of(trimmed) else return words_of(trimmed)
+  trimmed.split(separator).list().map(cell => Text(cell))
+}
+
+// A name or a score may have a comma in it, but an answer can't, so a line's last separator is the
+// real one.
+fn separator_of(line: Str) -> csv.Separator? {
+  match try line.bytes.last_where(byte => byte is ',' | ';' | '\t') {
+    ',' => ','
+    ';' => ';'
+    else => '\t'
+  }
 }
 
 // Whoever types "1,250, gold" puts a space by the commas that separate, so the first may not be

@@ -27,17 +27,31 @@ test "a heading, blank lines and a byte-order mark are passed over" {
 }
 
 test "a bad line is named, even if it's the first" {
-  expect read("high, gold") fails BadLine { number: 1, fault: :bad_score("high") }
-  expect read("5, glod") fails BadLine { number: 1, fault: :bad_answer("glod") }
-  expect read("5, gold\n\n7") fails BadLine { number: 3, fault: :bad_shape }
+  expect read("high, gold") fails BadLine {
+    number: 1,
+    fault: :bad_score("high"),
+    may_be_heading: true,
+  }
+
+  expect read("5, glod") fails BadLine {
+    number: 1,
+    fault: :bad_answer("glod"),
+    may_be_heading: true,
+  }
+
+  expect read("5, gold\n\n7") fails BadLine { number: 3, fault: :bad_shape, may_be_heading: false }
   expect read("5, gold\nscore, answer") fails BadLine { number: 2, .. }
-  expect read("a, b, 5, gold") fails BadLine { number: 1, fault: :bad_shape }
+  expect read("a, b, 5, gold") fails BadLine { number: 1, fault: :bad_shape, may_be_heading: true }
   expect read("2000000, gold") fails BadLine { fault: :bad_score(_), .. }
 }
 
 test "a list can't be longer than the sluice holds" {
   expect read("5, gold\n".repeat(2000)).size == 2000
-  expect read("5, gold\n".repeat(2001)) fails BadLine { number: 2001, fault: :over_limit }
+  expect read("5, gold\n".repeat(2001)) fails BadLine {
+    number: 2001,
+    fault: :over_limit,
+    may_be_heading: false,
+  }
 }
 
 test "what's written reads back the same" (rows: List<(Text, Score, Bool)>) {
@@ -99,6 +113,7 @@ test "a pasted row with no answer is named, though its name and score look like 
   expect read("id\tscore\tanswer\n101\t7\t1\n102\t0\t\n103\t3\t0") fails BadLine {
     number: 3,
     fault: :bad_answer(""),
+    may_be_heading: false,
   }
 }
 
@@ -204,4 +219,29 @@ test "no line with a digit outside brackets is left out, however its brackets fa
       expect (line, examples.size) == (line, 2)
     }
   }
+}
+
+test "a line that's said to be the heading is the only one left out" (line: Text) {
+  heading = "x{line.replace("\n", "").replace("\r", "")}x"
+  if heading.lower_ascii().contains("score") { return }
+  expect read("\n{heading}\nOld ring,0.75,gold", has_heading: true) == [ring]
+  expect read("\n{heading}\n\nname,score,answer", has_heading: true) fails BadLine {
+    number: 4,
+    may_be_heading: false,
+    ..,
+  }
+}
+
+test "a line that's said to be the heading has to have the score in its place too" {
+  heading =
+    each("Score 1,id,truth", "Scores", `Score,5" id,truth`, "Score 1,2nd id, truth", "a,Score,c,d")
+  expect read("{heading}\n0.9,17,gold", has_heading: true) fails BadLine {
+    number: 1,
+    fault: :misplaced_score,
+    may_be_heading: false,
+  }
+}
+
+test "a heading doesn't count toward the most that the sluice holds" {
+  expect read("Test 1,Passed\n" + "5, gold\n".repeat(2000), has_heading: true).size == 2000
 }

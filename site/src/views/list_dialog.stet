@@ -9,6 +9,8 @@ import ../rules/listing
 
 const largest_file = 1_000_000
 
+data Problem { message: Text, may_be_heading: Bool = false }
+
 var is_open = false
 
 pub fn open() { @is_open = true }
@@ -19,7 +21,7 @@ pub view ListDialog() {
 
 view Editor(on.close) {
   var draft = if notebook.entries.is_empty() { "" } else { listing.write(notebook.entries) }
-  var problem = ""
+  var problem: Problem? = none
   var opened_with = notebook.entries
   live is_outdated = notebook.entries != @opened_with
 
@@ -28,14 +30,17 @@ view Editor(on.close) {
 
     contents = if Files.size(file) <= largest_file { await Files.read_text(file) } else { none }
     match contents {
-      some(text) => (@draft, @problem) = (text, "")
-      none => @problem = "That file couldn’t be read. Choose a CSV file in UTF-8, of up to 1 MB."
+      some(text) => (@draft, @problem) = (text, none)
+      none => @problem = Problem { message: "That file couldn’t be read. Choose a CSV file in UTF-8, of up to 1 MB." }
     }
   }
 
-  fn save() {
-    examples = listing.read(@draft) catch bad {
-      @problem = bad.message()
+  fn save(has_heading: Bool = false) {
+    examples = listing.read(@draft, has_heading: has_heading) catch bad {
+      @problem = Problem { message: bad.message(), may_be_heading: bad.may_be_heading }
+
+      // The button that skipped the heading goes, so it hands on the focus.
+      if has_heading { Window.focus("list") }
       return
     }
 
@@ -56,15 +61,24 @@ view Editor(on.close) {
       </p>
       <uploads.DropZone on.files={if value.first() is some(file) { load(file) }}>
         <textarea
+          id="list"
           aria-label="List of examples"
           autofocus
           spellcheck="false"
           placeholder="Wedding ring, 88, gold\nBottle cap, 62, pyrite\n41, pyrite"
           value={edit @draft}
-          on.input={@problem = ""}
+          on.input={@problem = none}
         ></textarea>
       </uploads.DropZone>
-      if not @problem.is_empty() { <p class="problem" role="alert">{@problem}</p> }
+      if @problem is some(problem) {
+        <p class="problem" role="alert">{problem.message}</p>
+        // The key keeps the rest of a double click from passing over the warning below.
+        if problem.may_be_heading {
+          <div class="buttons">
+            <button key={@is_outdated} type="button" on.click={save(has_heading: true)}>"Skip it as a heading"</button>
+          </div>
+        }
+      }
       if @is_outdated {
         <p class="problem" role="alert">
           "Another tab has changed the examples since this list was opened. Cancel keeps its changes."
