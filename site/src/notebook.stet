@@ -11,13 +11,23 @@ Notebook is Json
 
 var past = history.History<Notebook>.new(max_steps: 50)
 
-// Undoing after another tab has saved would erase that tab's work.
-live saved = storage.slot("examples", Notebook {}, on.outside_change: @past.clear())
+// Only the rounded scores are saved, so this lasts no longer than the page or the examples do.
+pub var warns_of_rounding = false
+
+live saved = storage.slot("examples", Notebook {}, on.outside_change: hear_other_tab())
 
 pub live entries: List<Example> = @saved.value.examples
 pub live is_full = @entries.size >= max_pebbles
 pub live is_unreadable = @saved.is_unreadable
 pub live can_undo = @past.can_undo()
+
+pub fn set_rounding_warning(is_on: Bool) { @warns_of_rounding = is_on }
+
+fn hear_other_tab() {
+  // Undoing after another tab has saved would erase that tab's work.
+  @past.clear()
+  @warns_of_rounding = false
+}
 
 // Every change is saved here. A tab that was frozen may have missed another's save, and then this
 // shows the newer examples, keeps them, and returns false.
@@ -29,6 +39,7 @@ fn save(examples: List<Example>) -> Bool {
     true
   })
 
+  if is_saved and examples != shown { @warns_of_rounding = false }
   if not is_saved {
     toasts.show(
       "Another tab has changed the examples. Look them over, and try again.",

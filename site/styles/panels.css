@@ -111,6 +111,14 @@
   color: var(--mistake);
 }
 
+.rounding {
+  display: flex;
+  align-items: start;
+  gap: 8px;
+
+  button { flex: none; }
+}
+
 .buttons {
   display: flex;
   flex-wrap: wrap;

@@ -2,7 +2,9 @@
 import ./examples { Example }
 import ./listing
 
-pub const finds: List<Example> = listing.read(text) catch _ { panic("the sample is well formed") }
+pub const finds: List<Example> = listing.read(text).examples catch _ {
+  panic("the sample is well formed")
+}
 
 const text = """
   Wedding ring, 92, gold

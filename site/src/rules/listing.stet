@@ -3,7 +3,10 @@
 import csv
 
 import ./examples { Example, max_pebbles, too_many }
+import ./rounding { Rounded, has_false_tie }
 import ./score
+
+pub data Listing { examples: List<Example>, has_false_tie: Bool }
 
 pub type Fault =
   | bad_shape
@@ -33,10 +36,10 @@ pub fn BadLine.message(self) -> Text {
 
 // One bad line fails the whole list, since leaving it out would quietly change every figure. With
 // `has_heading`, the first line that isn't blank is the heading, whatever it looks like.
-pub fn read(text: Str, has_heading: Bool = false) -> List<Example> {
-  claim if succeeds { result.size <= max_pebbles }
+pub fn read(text: Str, has_heading: Bool = false) -> Listing {
+  claim if succeeds { result.examples.size <= max_pebbles }
 
-  var found = List<Example>(), has_begun = false
+  var found = List<Example>(), scores = List<Rounded>(), has_begun = false
   for index, line in lines_of(text) {
     (number, is_first) = (index + 1, not has_begun)
     cells = cells_of(line) catch fault {
@@ -52,12 +55,16 @@ pub fn read(text: Str, has_heading: Bool = false) -> List<Example> {
     }
 
     if found.size == max_pebbles { fail BadLine { number, fault: :over_limit } }
-    found.push(example_from(cells) catch fault {
+    example = example_from(cells) catch fault {
       fail BadLine { number, fault, may_be_heading: is_first }
-    })
+    }
+
+    exact = score.read_exact(cells[cells.size - 2])
+    scores.push(Rounded { from: exact, to: example.score, is_gold: example.is_gold })
+    found.push(example)
   }
 
-  found
+  Listing { examples: found, has_false_tie: has_false_tie(scores) }
 }
 
 // Spreadsheets may begin a file with a byte-order mark, and end its lines in any of three ways.

@@ -10,11 +10,11 @@ test "a line can be typed, pasted from a spreadsheet, or saved by one" {
     "Old ring;0,75;TRUE",
     `"Old ring",.75,positive`,
   )
-  expect read(line) == [ring]
+  expect read(line).examples == [ring]
 }
 
 test "a name is optional, and may have a comma in it" {
-  expect read("-3 pyrite\nCap, bent\t4\tno\n,5,0") == [
+  expect read("-3 pyrite\nCap, bent\t4\tno\n,5,0").examples == [
     Example { score: -3.0, is_gold: false },
     Example { name: "Cap, bent", score: 4.0, is_gold: false },
     Example { score: 5.0, is_gold: false },
@@ -22,8 +22,8 @@ test "a name is optional, and may have a comma in it" {
 }
 
 test "a heading, blank lines and a byte-order mark are passed over" {
-  expect read("\u{feff}\r\nItem,Reading,Truth\r\n,,\r\nOld ring,0.75,gold\r\n") == [ring]
-  expect read("").is_empty()
+  expect read("\u{feff}\r\nItem,Reading,Truth\r\n,,\r\nOld ring,0.75,gold\r\n").examples == [ring]
+  expect read("").examples.is_empty()
 }
 
 test "a bad line is named, even if it's the first" {
@@ -46,7 +46,7 @@ test "a bad line is named, even if it's the first" {
 }
 
 test "a list can't be longer than the sluice holds" {
-  expect read("5, gold\n".repeat(2000)).size == 2000
+  expect read("5, gold\n".repeat(2000)).examples.size == 2000
   expect read("5, gold\n".repeat(2001)) fails BadLine {
     number: 2001,
     fault: :over_limit,
@@ -60,14 +60,14 @@ test "what's written reads back the same" (rows: List<(Text, Score, Bool)>) {
     Example { name: name.replace("\n", " ").replace("\r", " ").trim(), score: at, is_gold }
   })
 
-  expect read(write(written)) == written
+  expect read(write(written)).examples == written
 }
 
 test "a name that a spreadsheet would run is made safe, and comes back unchanged" {
   written = [
     Example { name: each("=1+1", "@home", `a "b", c;d`, "-x"), score: -2.5, is_gold: true },
   ]
-  expect read(write(written)) == written
+  expect read(write(written)).examples == written
   expect not write(written).contains("\n=")
 }
 
@@ -92,7 +92,7 @@ test "no slip of the keys makes an example vanish, on whichever line it is" {
     for rest in at..=min(at + 1, line.size) {
       slipped = "{line[..at]}{key}{line[rest..]}"
       for list in ["{slipped}\n5 no", "5 no\n{slipped}"] {
-        examples = read(list) catch _ { continue }
+        examples = read(list).examples catch _ { continue }
         expect examples.size == 2
       }
     }
@@ -106,7 +106,7 @@ test "a heading may have notes in brackets, with numbers in them" {
     "No;Reading;Truth",
     "a) Score (log(x) 1-5),b) Truth",
   )
-  expect read("{heading}\nOld ring,0.75,gold") == [ring]
+  expect read("{heading}\nOld ring,0.75,gold").examples == [ring]
 }
 
 test "a pasted row with no answer is named, though its name and score look like an example" {
@@ -123,18 +123,18 @@ test "a sheet's cells are read from their own columns, whichever of them are bla
   separator = each("\t", ",", ";")
   list = "5 no\n" + [name, typed_score, answer].join(separator) + each("", "\n")
   if name + typed_score + answer == "" {
-    expect read(list).size == 1
+    expect read(list).examples.size == 1
   } else if typed_score == "" or answer == "" {
     expect read(list) fails BadLine { number: 2, .. }
   } else {
     at: Score = if typed_score == "1" { 1.0 } else { 0.0 }
-    expect read(list)[1..] == [Example { name, score: at, is_gold: answer == "1" }]
+    expect read(list).examples[1..] == [Example { name, score: at, is_gold: answer == "1" }]
   }
 }
 
 test "a blank column that's pasted after the answers does no harm" {
-  expect read("Old ring\t0.75\t1\t") == [ring]
-  expect read("0.75\tgold\t") == [Example { ..ring, name: "" }]
+  expect read("Old ring\t0.75\t1\t").examples == [ring]
+  expect read("0.75\tgold\t").examples == [Example { ..ring, name: "" }]
 }
 
 test "a score with a comma in it isn't split into a name and a smaller score" {
@@ -152,7 +152,7 @@ test "however a score is written, it's read as it was meant or else refused" {
   // A bare comma is left out, since "1,250,gold" is just how a CSV file has a name of 1.
   gap = each(", ", " ,", " , ", ";", "; ", "\t", " ")
   line = each("", "Ring ", "Ring{gap}", "17{gap}") + "{written}{gap}{each("gold", "1")}"
-  examples = read(line) catch _ {
+  examples = read(line).examples catch _ {
     expect written.contains(",") or line.starts_with("Ring ")
     return
   }
@@ -161,7 +161,7 @@ test "however a score is written, it's read as it was meant or else refused" {
 }
 
 test "a name may be a number" {
-  expect read(each("17,92,gold", "17, 92, gold", "17, 92,gold", "17;92; gold"))
+  expect read(each("17,92,gold", "17, 92, gold", "17, 92,gold", "17;92; gold")).examples
     == [Example { name: "17", score: 92.0, is_gold: true }]
 }
 
@@ -184,7 +184,7 @@ test "a column that's titled as the score is the one that's washed, or the list 
     expect refusal(list).starts_with("Line {blank_lines + 1}: ")
     expect refusal(list).ends_with("The order is name, score, answer.")
   } else if order.ends_with("2") {
-    expect read(list).map(it => it.score) == [1.0, 0.0]
+    expect read(list).examples.map(it => it.score) == [1.0, 0.0]
   } else {
     expect read(list) fails BadLine { fault: :bad_answer("17"), .. }
   }
@@ -192,7 +192,7 @@ test "a column that's titled as the score is the one that's washed, or the list 
 
 test "a heading is let be if no title says score, or if the right one does too" {
   heading = each("reading,id,answer", "Scorer,Score,Answer", "name;score;Scored as gold?")
-  expect read("{heading}\nOld ring,0.75,gold") == [ring]
+  expect read("{heading}\nOld ring,0.75,gold").examples == [ring]
 }
 
 test "a bracket that closes nothing doesn't make a first line's score into a note" {
@@ -215,7 +215,7 @@ test "no line with a digit outside brackets is left out, however its brackets fa
   for _ in 0..6 {
     lines = lines.flat_map(line => ["(", ")", "1", ","].map(key => "{line}{key}"))
     for line in lines.filter(it => has_digit_outside_brackets(it)) {
-      examples = read("{line}\n5 no") catch _ { continue }
+      examples = read("{line}\n5 no").examples catch _ { continue }
       expect (line, examples.size) == (line, 2)
     }
   }
@@ -224,7 +224,7 @@ test "no line with a digit outside brackets is left out, however its brackets fa
 test "a line that's said to be the heading is the only one left out" (line: Text) {
   heading = "x{line.replace("\n", "").replace("\r", "")}x"
   if heading.lower_ascii().contains("score") { return }
-  expect read("\n{heading}\nOld ring,0.75,gold", has_heading: true) == [ring]
+  expect read("\n{heading}\nOld ring,0.75,gold", has_heading: true).examples == [ring]
   expect read("\n{heading}\n\nname,score,answer", has_heading: true) fails BadLine {
     number: 4,
     may_be_heading: false,
@@ -243,5 +243,19 @@ test "a line that's said to be the heading has to have the score in its place to
 }
 
 test "a heading doesn't count toward the most that the sluice holds" {
-  expect read("Test 1,Passed\n" + "5, gold\n".repeat(2000), has_heading: true).size == 2000
+  expect read("Test 1,Passed\n" + "5, gold\n".repeat(2000), has_heading: true).examples.size == 2000
+}
+
+test "a list has a false tie just when rounding joins a gold score to a different pyrite score" {
+  // Each is a spelling, its value in ten-millionths, and that rounded to millionths.
+  scores = [
+    ("1", 10_000_000, 1_000_000), ("1.00", 10_000_000, 1_000_000),
+    ("0.9999999", 9_999_999, 1_000_000), ("0.9999994", 9_999_994, 999_999),
+    ("0.999999", 9_999_990, 999_999),
+  ]
+  picks = [each(0..10), each(0..10), each(0..10)]
+  list = picks.map(pick => "Pebble 7, {scores[pick / 2].0}, {pick % 2}").join("\n")
+  gold = picks.filter(pick => pick % 2 == 1).map(pick => scores[pick / 2])
+  pyrite = picks.filter(pick => pick % 2 == 0).map(pick => scores[pick / 2])
+  expect read(list).has_false_tie == gold.any(a => pyrite.any(b => a.1 != b.1 and a.2 == b.2))
 }

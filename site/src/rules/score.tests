@@ -25,3 +25,29 @@ test "a number is written without spare zeros" {
 test "a score reads back as it was written" (value: Score) {
   expect read(text(value)) == some(value)
 }
+
+test "two numbers are exactly equal just when they're the same number, however they're spelled" {
+  numbers: List<List<Str>> = [
+    ["0", "-0", "+0.000", "0e9", ".0e-99999999999999999999"],
+    ["0.5", ".50", "0,5", "+00.5", "5e-1", "50E-2", "0.05e+1", " 0.5 "],
+    ["-0.5", "−.5", "-5.e-1"],
+    ["5", "5.", "5.0", "0.5e01"],
+    ["50", "5e1", "050.0"],
+    ["50.5", "505e-1"],
+    ["55"],
+    ["0.50000000000000000001"],
+    ["1e-400", "0.1e-399"],
+    ["1e-401"],
+    ["1e-9223372036854775808"],
+    ["0.01e-9223372036854775808"],
+  ]
+
+  for i, spellings in numbers {
+    for j, others in numbers {
+      for a in spellings {
+        expect read(a) is not none
+        expect others.all(b => (read_exact(a) == read_exact(b)) == (i == j))
+      }
+    }
+  }
+}

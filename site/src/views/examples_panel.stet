@@ -24,6 +24,23 @@ pub view ExamplesPanel() {
       <Icon name={icons.undo_2}/>"Undo"
     </button>
   </div>
+  if notebook.warns_of_rounding { <RoundingWarning/> }
+}
+
+// It names no line or score, since the heaps may be mixed.
+view RoundingWarning() {
+  <div class="rounding">
+    <p class="problem" role="alert">
+      "Rounding to six decimal places has made a gold score equal to a pyrite score that differed from it, so the cheapest cost may be too high."
+    </p>
+    <button
+      class="icon ghost small"
+      aria-label="Dismiss the warning"
+      on.click={notebook.set_rounding_warning(false)}
+    >
+      <Icon name={icons.x}/>
+    </button>
+  </div>
 }
 
 view ExampleForm() {

@@ -31,12 +31,14 @@ view Editor(on.close) {
     contents = if Files.size(file) <= largest_file { await Files.read_text(file) } else { none }
     match contents {
       some(text) => (@draft, @problem) = (text, none)
-      none => @problem = Problem { message: "That file couldn’t be read. Choose a CSV file in UTF-8, of up to 1 MB." }
+      none => @problem = Problem {
+        message: "That file couldn’t be read. Choose a CSV file in UTF-8, of up to 1 MB.",
+      }
     }
   }
 
   fn save(has_heading: Bool = false) {
-    examples = listing.read(@draft, has_heading: has_heading) catch bad {
+    list = listing.read(@draft, has_heading: has_heading) catch bad {
       @problem = Problem { message: bad.message(), may_be_heading: bad.may_be_heading }
 
       // The button that skipped the heading goes, so it hands on the focus.
@@ -44,7 +46,9 @@ view Editor(on.close) {
       return
     }
 
-    if bench.start_over_with(examples) { on.close() }
+    if not bench.start_over_with(list.examples) { return }
+    if list.has_false_tie { notebook.set_rounding_warning(true) }
+    on.close()
   }
 
   // A stray click outside mustn't throw away a long list, so this isn't a plain Dialog.
@@ -75,7 +79,9 @@ view Editor(on.close) {
         // The key keeps the rest of a double click from passing over the warning below.
         if problem.may_be_heading {
           <div class="buttons">
-            <button key={@is_outdated} type="button" on.click={save(has_heading: true)}>"Skip it as a heading"</button>
+            <button key={@is_outdated} type="button" on.click={save(has_heading: true)}>
+              "Skip it as a heading"
+            </button>
           </div>
         }
       }
