@@ -70,8 +70,10 @@ pub fn read(text: Str, has_heading: Bool = false) -> Listing {
 // Spreadsheets may begin a file with a byte-order mark, and end its lines in any of three ways.
 fn lines_of(text: Str) -> List<Text> {
   unmarked = text.strip_prefix("\u{feff}") else text
-  unmarked.replace("\r\n", "\n").replace("\r", "\n").lines().map(line => Text(line))
+  with_plain_line_ends(unmarked).lines().map(line => Text(line))
 }
+
+pub fn with_plain_line_ends(text: Str) -> Text { text.replace("\r\n", "\n").replace("\r", "\n") }
 
 // A line that has no separator is split at its spaces.
 fn cells_of(line: Str) -> List<Text> {

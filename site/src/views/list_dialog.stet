@@ -11,6 +11,9 @@ const largest_file = 1_000_000
 
 data Problem { message: Text, may_be_heading: Bool = false }
 
+// The ways to lose the editor's text that may be a slip, as Cancel isn't.
+type Loss = close | fill(Text)
+
 var is_open = false
 
 pub fn open() { @is_open = true }
@@ -21,6 +24,10 @@ pub view ListDialog() {
 
 view Editor(on.close) {
   var draft = if notebook.entries.is_empty() { "" } else { listing.write(notebook.entries) }
+
+  // The text as it was when the editor opened, or when a file last filled it.
+  var untouched = @draft
+  var asking_about: Loss? = none
   var problem: Problem? = none
   var opened_with = notebook.entries
   live is_outdated = notebook.entries != @opened_with
@@ -30,10 +37,23 @@ view Editor(on.close) {
 
     contents = if Files.size(file) <= largest_file { await Files.read_text(file) } else { none }
     match contents {
-      some(text) => (@draft, @problem) = (text, none)
+      // The field has only one kind of line ending, so its text is compared in that form.
+      some(text) => request(:fill(listing.with_plain_line_ends(text)))
       none => @problem = Problem {
         message: "That file couldn’t be read. Choose a CSV file in UTF-8, of up to 1 MB.",
       }
+    }
+  }
+
+  fn request(loss: Loss) {
+    if @draft == @untouched { discard(loss) } else { @asking_about = loss }
+  }
+
+  fn discard(loss: Loss) {
+    @asking_about = none
+    match loss {
+      :close => on.close()
+      :fill(text) => (@draft, @untouched, @problem) = (text, text, none)
     }
   }
 
@@ -55,7 +75,7 @@ view Editor(on.close) {
   <dialog.AlertDialog
     class="list-dialog"
     aria-label="Your examples, as a list"
-    on.close={on.close()}
+    on.close={request(:close)}
   >
     <form on.submit={save()}>
       <h2>"Your examples, as a list"</h2>
@@ -107,5 +127,26 @@ view Editor(on.close) {
         }
       </footer>
     </form>
+  </dialog.AlertDialog>
+  if @asking_about is some(loss) {
+    <Question loss={loss} on.keep={@asking_about = none} on.discard={discard(loss)}/>
+  }
+}
+
+// This isn't `dialog.confirm`, since it has to keep Escape from the browser. Unless another key or
+// a click came just before, that would send it to the editor as well, which would ask again.
+view Question(loss: Loss, on.keep, on.discard) {
+  <dialog.AlertDialog class="confirm" aria-label="Discard your changes?" aria-describedby="loss" on.close={on.keep()} on.keydown.escape.prevent={on.keep()}>
+    <h2>"Discard your changes?"</h2>
+    <p id="loss">
+      match loss {
+        :close => "The text that you’ve changed hasn’t been washed."
+        :fill(_) => "The file will replace the text that you’ve changed."
+      }
+    </p>
+    <div class="confirm-buttons">
+      <button type="button" autofocus on.click={on.keep()}>"Keep editing"</button>
+      <button type="button" class="danger" on.click={on.discard()}>"Discard"</button>
+    </div>
   </dialog.AlertDialog>
 }
