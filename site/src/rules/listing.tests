@@ -259,3 +259,19 @@ test "a list has a false tie just when rounding joins a gold score to a differen
   pyrite = picks.filter(pick => pick % 2 == 0).map(pick => scores[pick / 2])
   expect read(list).has_false_tie == gold.any(a => pyrite.any(b => a.1 != b.1 and a.2 == b.2))
 }
+
+test "a title may have another separator in it, which doesn't move the score's column" {
+  truth = each("Gold (yes, no)", "Gold (yes; no)", "1 = gold, 0 = pyrite", "Gold; or else, pyrite")
+  separator = each(",", ";", "\t")
+
+  // A spreadsheet only quotes a cell that has its own separator in it.
+  title = if truth.contains(separator) { `"` + truth + `"` } else { truth }
+  (right, wrong) = (["id", "score", title], ["score", "id", title])
+  row = ["17", "0.9", "gold"].join(separator)
+  expect read("{right.join(separator)}\n{row}\n", has_heading: true).examples.size == 1
+  expect read("{wrong.join(separator)}\n{row}\n") fails BadLine { number: 1, .. }
+  expect read("{wrong.join(separator)}\n{row}\n", has_heading: true) fails BadLine {
+    fault: :misplaced_score,
+    ..,
+  }
+}
