@@ -44,13 +44,13 @@ pub fn read(text: Str, has_heading: Bool = false) -> Listing {
     (number, is_first) = (index + 1, not has_begun)
     cells = cells_of(line) catch fault {
       if not (is_first and has_heading) { fail BadLine { number, fault, may_be_heading: is_first } }
-      rough_cells_of(line)
+      titles_of(line, text)
     }
 
     if cells.all(cell => cell.is_empty()) { continue }
     has_begun = true
     if is_first and (has_heading or is_heading(cells)) {
-      if misplaces_score(cells) { fail BadLine { number, fault: :misplaced_score } }
+      if misplaces_score(titles_of(line, text)) { fail BadLine { number, fault: :misplaced_score } }
       continue
     }
 
@@ -79,17 +79,23 @@ pub fn with_plain_line_ends(text: Str) -> Text { text.replace("\r\n", "\n").repl
 fn cells_of(line: Str) -> List<Text> {
   trimmed = if lacks_answer(line) { line } else { line.trim() }
   separator = separator_of(trimmed) else return words_of(trimmed)
-  rows = csv.rows(csv.repair(trimmed, separator), separator) catch _ { fail Fault.bad_shape }
-  cells = rows.first() else fail Fault.bad_shape
+  cells = split_as_csv(trimmed, separator) else fail Fault.bad_shape
   if separator == ',' and may_split_a_score(cells) { fail Fault.doubtful_comma }
   cells.map(cell => Text(cell.trim()))
 }
 
-// A heading's titles needn't be as well formed as an example's cells, so this never fails.
-fn rough_cells_of(line: Str) -> List<Text> {
-  trimmed = line.trim()
-  separator = separator_of(trimmed) else return words_of(trimmed)
-  trimmed.split(separator).list().map(cell => Text(cell))
+// Any title may have a comma in it, so a heading is split as the list's last example is, if it can
+// be. It may have a stray quote too.
+fn titles_of(heading: Str, list: Str) -> List<Text> {
+  trimmed = heading.trim()
+  own = separator_of(trimmed) else return words_of(trimmed)
+  separator = if separator_of(list.trim()) is some(last) and trimmed.has(last) { last } else { own }
+  split_as_csv(trimmed, separator) else trimmed.split(separator).list().map(title => Text(title))
+}
+
+fn split_as_csv(line: Str, separator: csv.Separator) -> List<Text>? {
+  rows = csv.rows(csv.repair(line, separator), separator) catch _ { return none }
+  rows.first()
 }
 
 // A name or a score may have a comma in it, but an answer can't, so a line's last separator is the
