@@ -136,7 +136,13 @@ view Editor(on.close) {
 // This isn't `dialog.confirm`, since it has to keep Escape from the browser. Unless another key or
 // a click came just before, that would send it to the editor as well, which would ask again.
 view Question(loss: Loss, on.keep, on.discard) {
-  <dialog.AlertDialog class="confirm" aria-label="Discard your changes?" aria-describedby="loss" on.close={on.keep()} on.keydown.escape.prevent={on.keep()}>
+  <dialog.AlertDialog
+    class="confirm"
+    aria-label="Discard your changes?"
+    aria-describedby="loss"
+    on.close={on.keep()}
+    on.keydown.escape.prevent={on.keep()}
+  >
     <h2>"Discard your changes?"</h2>
     <p id="loss">
       match loss {
