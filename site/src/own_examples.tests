@@ -189,6 +189,23 @@ test "the pyrite is repeated fewer times once another piece would overfill the s
   expect heaps(tab) == "1,980 0 0 1"
 }
 
+test "the gold can't be made rarer without pyrite, or room for its copies, and the page says which" {
+  set_time_limit(120s)
+  tab = open_still()
+  tab.click("Your examples")
+  why = css(".dial > small")
+  expect tab.texts(why) == ["There’s no pyrite to repeat."]
+  paste_list(tab, "90 gold")
+  expect tab.is_disabled("Make gold rarer") and tab.texts(why) == ["There’s no pyrite to repeat."]
+
+  // Doubling the pyrite would make exactly 2,000 pebbles, and then 2,001.
+  paste_list(tab, "90 gold\n".repeat(2) + "10 pyrite\n".repeat(999))
+  expect tab.is_enabled("Make gold rarer") and tab.count(why) == 0
+  add_example(tab, "80", "Gold")
+  expect tab.is_disabled("Make gold rarer")
+  expect tab.texts(why) == ["There’s no room in the sluice for copies of the pyrite."]
+}
+
 fn rows(tab: BrowserTab) -> List<Text> {
   cells = tab.texts(css(".examples tbody td")).filter(cell => not cell.is_empty())
   cells.chunks(4).map(row => row.join(" | "))

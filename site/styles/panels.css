@@ -29,7 +29,7 @@
   label { font-weight: 600; }
   output { color: var(--gold); font-weight: 700; font-variant-numeric: tabular-nums; }
   small { color: var(--muted-foreground); font-weight: 400; }
-  [type="range"] { grid-column: 1 / -1; width: 100%; }
+  [type="range"], > small { grid-column: 1 / -1; width: 100%; }
 }
 
 .prices {

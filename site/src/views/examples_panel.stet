@@ -86,6 +86,7 @@ view ExampleForm() {
 view Dilution() {
   live rungs = copy_rungs.filter(copies => copies <= most_copies(notebook.entries))
   live rarity = "{bench.tally.gold().with_commas()} in {bench.tally.total().with_commas()}"
+  live is_stuck = @rungs.size < 2
 
   <div class="dial">
     <label for="copies">"Make gold rarer"</label>
@@ -97,9 +98,19 @@ view Dilution() {
       rungs={@rungs}
       at={bench.copies}
       spoken={@rarity}
-      disabled={@rungs.size < 2}
+      disabled={@is_stuck}
+      aria-describedby={if @is_stuck { "why-stuck" }}
       on.pick={bench.set_copies(value)}
     />
+    if @is_stuck {
+      <small id="why-stuck">
+        if notebook.entries.all(it => it.is_gold) {
+          "There’s no pyrite to repeat."
+        } else {
+          "There’s no room in the sluice for copies of the pyrite."
+        }
+      </small>
+    }
   </div>
 }
 
