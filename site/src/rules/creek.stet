@@ -8,6 +8,10 @@ import ./wash { Pebble }
 pub const scoop_size = 1000
 pub const scale = Axis.around(1.0, 100.0)
 
+// The page offers up to this many nuggets, and draws a random scoop's seed from below this.
+pub const max_nuggets = 500
+pub const seed_count = 1_000_000_000
+
 // The detector's skill is measured with the gate here.
 pub const middle: Cutoff = 50.0
 
@@ -22,6 +26,7 @@ pub type Luck = even | random(seed: Int)
 
 pub data Creek { nuggets: Nuggets, skill: Skill, luck: Luck = :even }
 
+// A link carries the creek and not its scores, so a creek has to give the same scoop for ever.
 pub fn Creek.scoop(self) -> List<Pebble> {
   claim result.size == scoop_size
   claim result.count(pebble => pebble.is_gold) == @nuggets

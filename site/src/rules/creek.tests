@@ -1,3 +1,5 @@
+import crc
+
 import ./wash { Tally, wash }
 
 test "a detector that's right nine times in ten fills the pan with pyrite when gold is rare" {
@@ -32,4 +34,22 @@ test "a random scoop depends on its seed, and is near the detector's skill" {
 test "making gold rarer leaves the remaining nuggets' scores alone" {
   rich = Creek { nuggets: 100, skill: 90, luck: :random(7) }.scoop()
   expect Creek { nuggets: 10, skill: 90, luck: :random(7) }.scoop()[..10] == rich[..10]
+}
+
+fn fingerprint(luck: Luck) -> u32 {
+  var sum: u32 = 0
+  for skill in 50..=99 {
+    for nuggets in [1, 2, 5, 10, 20, 30, 50, 70, 100, 150, 200, 300, 400, 500] {
+      pebbles = Creek { nuggets, skill, luck }.scoop()
+      sum = crc.crc32(sum, pebbles.map(it => u8(it.score.units / 500_000 + Int(it.is_gold))))
+    }
+  }
+
+  sum
+}
+
+// Old links rely on these. To scoop in another way, add a case to Luck.
+test "every setting gives the scoop that it did when links were first made" {
+  expect fingerprint(:even) == 3_557_999_511
+  expect fingerprint(:random(123_456_789)) == 3_948_210_308
 }

@@ -9,6 +9,9 @@ import ./wash { Pebble, wash }
 pub const max_pebbles = 2000
 pub const too_many = "The sluice holds 2,000 examples at most."
 
+// The page offers to repeat each piece of pyrite up to this many times.
+pub const max_copies = 100
+
 pub data Example { name: Text = "", score: Score, is_gold: Bool }
 pub Example is Json
 

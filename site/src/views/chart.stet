@@ -6,14 +6,9 @@ import ../bench
 import ../paint/chart as painting
 import ../paint/drawing { fresh_pen }
 import ../rules/score
+import ../rules/setup { Form }
 import ../scene/graph { Frame, Graph, cost_graph, roc_graph }
 import ./gate { GateSlider }
-
-table Form | title: Str {
-  cost     | "Total cost"
-  close_up | "Close-up"
-  roc      | "ROC curve"
-}
 
 var form = Form.cost
 var frame = Frame { width: 336.0, height: 190.0 }

@@ -2,17 +2,17 @@
 import icons { Icon }
 
 import ../bench
-import ../rules/creek { Creek, middle, scoop_size }
+import ../rules/creek { Creek, max_nuggets, middle, scoop_size, seed_count }
 import ../rules/score
 import ./ladder { Ladder }
 
-const nugget_rungs = [1, 2, 5, 10, 20, 30, 50, 70, 100, 150, 200, 300, 400, 500]
+const nugget_rungs = [1, 2, 5, 10, 20, 30, 50, 70, 100, 150, 200, 300, 400, max_nuggets]
 
 fn set_nuggets(count: Int) { bench.set_creek(Creek { ..bench.creek, nuggets: count }) }
 fn set_skill(skill: Int) { bench.set_creek(Creek { ..bench.creek, skill }) }
 
 fn scoop_at_random() {
-  bench.set_creek(Creek { ..bench.creek, luck: :random(Random.below(1_000_000_000)) })
+  bench.set_creek(Creek { ..bench.creek, luck: :random(Random.below(seed_count)) })
 }
 
 pub view CreekPanel() {

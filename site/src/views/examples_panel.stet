@@ -4,12 +4,12 @@ import icons { Icon }
 import ../bench
 import ../notebook
 import ../rules/beach
-import ../rules/examples { Example, most_copies, too_many }
+import ../rules/examples { Example, max_copies, most_copies, too_many }
 import ../rules/score { read_score }
 import ./ladder { Ladder }
 import ./list_dialog
 
-const copy_rungs = [1, 2, 3, 4, 5, 7, 10, 15, 20, 30, 50, 100]
+const copy_rungs = [1, 2, 3, 4, 5, 7, 10, 15, 20, 30, 50, max_copies]
 
 type Answer = gold | pyrite
 
