@@ -2,6 +2,7 @@ import widgets/toasts
 
 import ./bench
 import ./paint/lettering { CanvasLettering, Lettering }
+import ./views/copier { ClipboardCopier, Copier }
 import ./views/costs_panel { CostsPanel }
 import ./views/examples_table { ExamplesTable }
 import ./views/gate { CutoffField }
@@ -9,11 +10,12 @@ import ./views/lessons { Explanation, Lessons }
 import ./views/list_dialog { ListDialog }
 import ./views/masthead { Masthead }
 import ./views/scene { Scene }
+import ./views/share_dialog { ShareButton }
 import ./views/source_panel { SourcePanel }
 import ./views/tally { HeapSum, Heaps, SeparateButton }
 import ./views/verdict { Verdict }
 
-with Lettering = CanvasLettering {}
+with Lettering = CanvasLettering {}, Copier = ClipboardCopier {}
 
 view Page() {
   <main class="dark">
@@ -23,7 +25,11 @@ view Page() {
         <Verdict/>
         <Scene/>
         <Heaps/>
-        <div class="toolbar"><CutoffField/><HeapSum/><SeparateButton/></div>
+        <div class="toolbar">
+          <CutoffField/>
+          <HeapSum/>
+          <div class="buttons"><SeparateButton/><ShareButton/></div>
+        </div>
       </section>
       <div class="panels">
         <section class="panel" aria-label="Pebbles"><SourcePanel/></section>

@@ -6,6 +6,7 @@ import ./rules/curve { Curve, Prices }
 import ./rules/examples { Example, axis_for, copies_that_fit, dilute }
 import ./rules/lessons { Lesson }
 import ./rules/score { Cutoff }
+import ./rules/setup { Form, Pebbles, Setup }
 import ./rules/wash { wash }
 
 pub table Source | title: Str {
@@ -16,6 +17,7 @@ pub table Source | title: Str {
 pub var source = Source.generated
 pub var creek = Creek { nuggets: 50, skill: 90 }
 pub var prices = Prices { missed: 5, false_find: 1 }
+pub var form = Form.cost
 pub var lesson: Lesson? = none
 
 // While the heaps are mixed, the page keeps back which pebbles are gold, so that a class can guess.
@@ -48,6 +50,7 @@ pub fn set_source(to: Source) {
 
 pub fn set_creek(to: Creek) { @creek = to }
 pub fn set_prices(to: Prices) { @prices = to }
+pub fn set_form(to: Form) { @form = to }
 pub fn set_copies(to: Size) { @wanted_copies = to }
 pub fn set_separated(is_on: Bool) { @is_separated = is_on }
 
@@ -72,3 +75,19 @@ pub fn set_up(chosen: Lesson) {
 }
 
 pub fn leave_lesson() { @lesson = none }
+
+pub fn as_setup(question: Str) -> Setup {
+  pebbles: Pebbles = match @source {
+    :generated => :generated(@creek)
+    :examples => :listed(notebook.entries, @copies)
+  }
+
+  Setup {
+    question,
+    pebbles,
+    cutoff: @cutoff,
+    prices: @prices,
+    form: @form,
+    is_separated: @is_separated,
+  }
+}

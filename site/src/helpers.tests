@@ -66,6 +66,15 @@ pub fn paste_list(tab: BrowserTab, text: Str) {
   tab.click("Wash these")
 }
 
+// Makes a link, and gives it without its origin, as a tab takes it.
+pub fn share(tab: BrowserTab, question: Str? = none) -> Text {
+  tab.click("Share")
+  if question is some(typed) { tab.type("Question", typed) }
+  fragment = Text(tab.value("Link").cut('#').1 else panic("a link has a fragment"))
+  tab.click("Close")
+  "/#{fragment}"
+}
+
 // It paints nothing, and leaves the calls to be read.
 pub data NoLettering {}
 

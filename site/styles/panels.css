@@ -1,4 +1,4 @@
-/* The controls beside the scene, and the dialog that they open. */
+/* The controls beside the scene, and the dialogs that they open. */
 
 .panels {
   display: grid;
@@ -130,4 +130,22 @@
 
   textarea { width: 100%; height: 16rem; font-family: ui-monospace, monospace; field-sizing: fixed; }
   footer > :first-child { margin-right: auto; }
+}
+
+.share-dialog {
+  width: 34rem;
+
+  &[open] { display: grid; grid-template-columns: minmax(0, 1fr); gap: 12px; }
+  > * { margin: 0; }
+  input { width: 100%; min-width: 0; }
+}
+
+.link-row {
+  display: grid;
+  grid-template-columns: minmax(0, 1fr) auto;
+  align-items: end;
+  gap: 4px 8px;
+
+  input { font-family: ui-monospace, monospace; }
+  p { grid-column: 1 / -1; min-height: 1lh; }
 }

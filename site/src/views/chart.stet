@@ -10,12 +10,11 @@ import ../rules/setup { Form }
 import ../scene/graph { Frame, Graph, cost_graph, roc_graph }
 import ./gate { GateSlider }
 
-var form = Form.cost
 var frame = Frame { width: 336.0, height: 190.0 }
 
-live shown: Graph? = match @form {
+live shown: Graph? = match bench.form {
   :roc => roc_graph(bench.curve, bench.prices, bench.cutoff, @frame)
-  else => cost_graph(bench.curve, bench.prices, bench.cutoff, @frame, @form == :close_up)
+  else => cost_graph(bench.curve, bench.prices, bench.cutoff, @frame, bench.form == :close_up)
 }
 
 fn measure(canvas: HTMLCanvasElement) {
@@ -41,8 +40,8 @@ pub view Chart() {
     id="chart"
     aria-label="Curve"
     items={Form.all}
-    selected={@form}
-    on.select={@form = value}
+    selected={bench.form}
+    on.select={bench.set_form(value)}
   >
     view label(choice) { {choice.title} }
   </tabs.Tabs>
@@ -56,7 +55,7 @@ pub view Chart() {
         aria-label="A curve of every cutoff, with the cheapest marked at {score.text(bench.cheapest.cutoff)}"
         on.mount={await keep_painted(element)}
       ></canvas>
-      if @form != :roc {
+      if bench.form != :roc {
         <GateSlider label="Gate on the curve" left={@frame.left()} right={@frame.right()}/>
       }
     }
