@@ -2,6 +2,7 @@ import widgets/toasts
 
 import ./bench
 import ./paint/lettering { CanvasLettering, Lettering }
+import ./views/address { Refusal }
 import ./views/copier { ClipboardCopier, Copier }
 import ./views/costs_panel { CostsPanel }
 import ./views/examples_table { ExamplesTable }
@@ -20,6 +21,7 @@ with Lettering = CanvasLettering {}, Copier = ClipboardCopier {}
 view Page() {
   <main class="dark">
     <Masthead/>
+    <Refusal/>
     <div class="bench">
       <section id="stage" class="stage" tabindex="-1" aria-label="The sluice">
         <Verdict/>
@@ -39,7 +41,7 @@ view Page() {
         </section>
       </div>
     </div>
-    if bench.source == :examples and not bench.curve.pebbles.is_empty() { <ExamplesTable/> }
+    if not bench.entries.is_empty() { <ExamplesTable key={bench.source}/> }
     <Lessons/>
     <Explanation/>
     <ListDialog/>

@@ -3,7 +3,7 @@
 import ./notebook
 import ./rules/creek { Creek, scale }
 import ./rules/curve { Curve, Prices }
-import ./rules/examples { Example, axis_for, copies_that_fit, dilute }
+import ./rules/examples { Dials, Example, axis_for, copies_that_fit, dilute }
 import ./rules/lessons { Lesson }
 import ./rules/score { Cutoff }
 import ./rules/setup { Form, Pebbles, Setup }
@@ -12,6 +12,7 @@ import ./rules/wash { wash }
 pub table Source | title: Str {
   generated      | "Generated pebbles"
   examples       | "Your examples"
+  shared         | "Shared"
 }
 
 pub var source = Source.generated
@@ -20,41 +21,61 @@ pub var prices = Prices { missed: 5, false_find: 1 }
 pub var form = Form.cost
 pub var lesson: Lesson? = none
 
+// The set-up of the link that's open, as it arrived.
+pub var linked: Setup? = none
+
 // While the heaps are mixed, the page keeps back which pebbles are gold, so that a class can guess.
 pub var is_separated = true
 
-// Each source has its own scale, and so its own gate. Until it's moved, that stands halfway along.
-var gates = Map<Source, Cutoff>()
-var wanted_copies: Size = 1
+// Each source has its own scale, and so its own gate. Each list has its own rarity too.
+var dials = Map<Source, Dials>()
 
-pub live copies: Size = copies_that_fit(notebook.entries, @wanted_copies)
+live shared: List<Example> = if @linked?.pebbles is some(:listed(listed, _)) { listed } else { [] }
+
+pub live question: Text = @linked?.question else ""
+pub live sources = Source.all.filter(it => it != :shared or not @shared.is_empty())
+
+// The examples that are on show.
+pub live entries: List<Example> = match @source {
+  :generated => []
+  :examples => notebook.entries
+  :shared => @shared
+}
+
+pub live copies: Size = copies_that_fit(@entries, dials_of(@source).wanted_copies)
 
 pub live curve = match @source {
   :generated => Curve(@creek.scoop(), scale)
-  :examples => curve_of_examples()
+  :examples | :shared => curve_of_examples()
 }
 
-pub live cutoff = @curve.axis.clamp(@gates.get(@source) else @curve.axis.cutoff_at(0.5))
+pub live cutoff = @curve.axis.clamp(dials_of(@source).gate else @curve.axis.cutoff_at(0.5))
 pub live tally = wash(@curve.pebbles, @cutoff)
 pub live cheapest = @curve.cheapest(@prices)
 
+fn dials_of(which: Source) -> Dials { @dials.get(which) else Dials {} }
+
 fn curve_of_examples() -> Curve {
-  pebbles = dilute(notebook.entries, @copies)
+  pebbles = dilute(@entries, @copies)
   Curve(pebbles, axis_for(pebbles))
 }
 
 pub fn set_source(to: Source) {
   @source = to
-  if to == :examples { leave_lesson() }
+  if to != :generated { leave_lesson() }
 }
 
 pub fn set_creek(to: Creek) { @creek = to }
 pub fn set_prices(to: Prices) { @prices = to }
 pub fn set_form(to: Form) { @form = to }
-pub fn set_copies(to: Size) { @wanted_copies = to }
+pub fn set_copies(to: Size) { @dials.get_or_insert(@source, Dials {}).wanted_copies = to }
 pub fn set_separated(is_on: Bool) { @is_separated = is_on }
 
-pub fn move_gate(to: Cutoff) { @gates[@source] = @curve.axis.clamp(to) }
+pub fn move_gate(to: Cutoff) {
+  gate = @curve.axis.clamp(to)
+  @dials.get_or_insert(@source, Dials {}).gate = gate
+}
+
 pub fn raise_gate() { move_gate(@curve.next_up(@cutoff) else return) }
 pub fn lower_gate() { move_gate(@curve.next_down(@cutoff) else return) }
 
@@ -62,8 +83,8 @@ pub fn lower_gate() { move_gate(@curve.next_down(@cutoff) else return) }
 // Returns false if the notebook turned the list down.
 pub fn start_over_with(entries: List<Example>) -> ignorable Bool {
   if not notebook.replace_all(entries) { return false }
-  if @gates.get(@source) != some(@cutoff) { _ = @gates.swap_remove(@source) }
-  @wanted_copies = 1
+  gate = dials_of(@source).gate
+  @dials[@source] = Dials { gate: if gate == some(@cutoff) { gate } else { none } }
   true
 }
 
@@ -79,7 +100,7 @@ pub fn leave_lesson() { @lesson = none }
 pub fn as_setup(question: Str) -> Setup {
   pebbles: Pebbles = match @source {
     :generated => :generated(@creek)
-    :examples => :listed(notebook.entries, @copies)
+    :examples | :shared => :listed(@entries, @copies)
   }
 
   Setup {
@@ -90,4 +111,26 @@ pub fn as_setup(question: Str) -> Setup {
     form: @form,
     is_separated: @is_separated,
   }
+}
+
+// `setup` is none for an address that has no link.
+pub fn open(setup: Setup?) {
+  @linked = setup
+  if not @sources.has(@source) { @source = :generated }
+  start_again()
+}
+
+pub fn start_again() {
+  given = @linked else return
+  leave_lesson()
+  (@prices, @form, @is_separated) = (given.prices, given.form, given.is_separated)
+  match given.pebbles {
+    :generated(scooped) => (@source, @creek) = (Source.generated, scooped)
+    :listed(_, repeats) => {
+      @source = :shared
+      set_copies(repeats)
+    }
+  }
+
+  move_gate(given.cutoff)
 }

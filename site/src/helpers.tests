@@ -7,10 +7,10 @@ import ./paint/lettering { Lettering }
 pub const gate = css(".scene .gate-slider")
 
 // With reduced motion, the scene shows each change at once, and draws nothing in between.
-pub fn open_still() -> BrowserTab {
-  tab = open_blank_tab()
+pub fn open_still(address: Str = "/", browser: Str = "tab") -> BrowserTab {
+  tab = open_blank_tab(browser: browser)
   tab.set_reduced_motion(true)
-  tab.visit("/")
+  tab.visit(address)
   tab
 }
 
@@ -74,6 +74,53 @@ pub fn share(tab: BrowserTab, question: Str? = none) -> Text {
   tab.click("Close")
   "/#{fragment}"
 }
+
+pub const bold_question = "Is <b>90%</b> good enough?"
+
+// It opens with heaps of 891, 1, 99 and 9, and a bill of $317.
+pub fn share_thin_gold() -> Text {
+  tab = open_still(browser: "teacher")
+  tab.type("Gold in the creek", "3")
+  enter(tab, "Cost of a missed nugget", "20")
+  enter(tab, "Cost of a false find", "3")
+  tab.click("ROC curve")
+  share(tab, question: bold_question)
+}
+
+// It opens with each pyrite 5 times, and heaps of 70, 2, 10 and 4.
+pub fn share_sample(is_mixed: Bool = false) -> Text {
+  tab = open_still(browser: "teacher")
+  tab.click("Your examples")
+  tab.click("Load a sample")
+  tab.type("Make gold rarer", "4")
+  enter(tab, "Cutoff", "60")
+  if is_mixed { tab.click("Mix and hide") }
+  share(tab)
+}
+
+pub const ring_and_nail = `{"examples":[{"name":"Ring","score":90.000000,"is_gold":true},`
+  + `{"name":"Nail","score":5.000000,"is_gold":false}]}`
+
+pub fn open_with_ring_and_nail(address: Str) -> BrowserTab {
+  tab = open_blank_tab()
+  tab.set_reduced_motion(true)
+  tab.store(:local, "examples", ring_and_nail)
+  tab.visit(address)
+  tab
+}
+
+pub const refusal = "This link couldn’t be opened. It may have been cut short, so ask for it again."
+
+pub fn bill(tab: BrowserTab) -> Text { tab.texts(css(".bill b")).join(" ") }
+
+pub fn story(tab: BrowserTab) -> Text { tab.texts(css(".story p")).join(" ") }
+
+// The source of the pebbles, and the curve if that's showing.
+pub fn chosen_tabs(tab: BrowserTab) -> Text {
+  tab.texts(css("[role=tab][aria-selected=true]")).join(", ")
+}
+
+pub fn names(tab: BrowserTab) -> List<Text> { tab.texts(css(".examples tbody td:first-child")) }
 
 // It paints nothing, and leaves the calls to be read.
 pub data NoLettering {}

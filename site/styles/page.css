@@ -37,9 +37,32 @@ main {
 
   h1 { color: var(--gold); font-size: 1.9rem; }
   p { color: var(--muted-foreground); }
-  p:has(b) { color: var(--foreground); }
+  p:has(b, .question) { color: var(--foreground); }
   b { color: var(--gold); }
   .buttons { gap: 4px; }
+}
+
+.story {
+  display: flex;
+  align-items: center;
+
+  p:has(*) + button { margin-left: 12px; }
+  button { flex: none; }
+}
+
+.question { white-space: pre-wrap; overflow-wrap: anywhere; }
+
+.refusal {
+  display: flex;
+  align-items: center;
+  justify-content: space-between;
+  gap: 8px;
+  margin-bottom: 12px;
+  padding: 8px 8px 8px 16px;
+  border: 1px solid var(--mistake);
+  border-radius: 14px;
+
+  button { flex: none; }
 }
 
 .bench {

@@ -9,7 +9,7 @@
 
 @media (max-width: 940px) {
   .masthead { grid-template-columns: 1fr auto; column-gap: 8px; }
-  .masthead p { order: 1; grid-column: 1 / -1; }
+  .story { order: 1; grid-column: 1 / -1; }
   .bench { grid-template-columns: minmax(0, 1fr); gap: 12px; }
   .panels { grid-template-columns: repeat(auto-fit, minmax(min(330px, 100%), 1fr)); }
   .scene { height: clamp(320px, 62vw, 480px); }

@@ -15,6 +15,9 @@ pub const max_copies = 100
 pub data Example { name: Text = "", score: Score, is_gold: Bool }
 pub Example is Json
 
+// How a batch of pebbles is being washed. Until the gate is moved, it stands halfway along.
+pub data Dials { gate: Cutoff? = none, wanted_copies: Size = 1 }
+
 pub fn Example.pebble(self) -> Pebble { Pebble { score: @score, is_gold: @is_gold } }
 
 spec fn diluted_size(examples: [Example], copies: Int) -> Int {

@@ -83,14 +83,14 @@ view ExampleForm() {
   </form>
 }
 
-view Dilution() {
-  live rungs = copy_rungs.filter(copies => copies <= most_copies(notebook.entries))
+pub view Dilution() {
+  live rungs = copy_rungs.filter(copies => copies <= most_copies(bench.entries))
   live rarity = "{bench.tally.gold().with_commas()} in {bench.tally.total().with_commas()}"
   live is_stuck = @rungs.size < 2
 
   <div class="dial">
     <label for="copies">"Make gold rarer"</label>
-    if not notebook.entries.is_empty() {
+    if not bench.entries.is_empty() {
       <output for="copies"><small>"each pyrite × {bench.copies}, so "</small>{@rarity}</output>
     }
     <Ladder
@@ -104,7 +104,7 @@ view Dilution() {
     />
     if @is_stuck {
       <small id="why-stuck">
-        if notebook.entries.all(it => it.is_gold) {
+        if bench.entries.all(it => it.is_gold) {
           "There’s no pyrite to repeat."
         } else {
           "There’s no room in the sluice for copies of the pyrite."

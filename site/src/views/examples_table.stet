@@ -1,4 +1,4 @@
-// The teacher's examples, each with the heap that it lands in.
+// The examples on show, each with the heap that it lands in.
 import browser
 import fields
 import icons { Icon }
@@ -23,17 +23,18 @@ data Row {
 
 Row is fields.Fields
 
-const columns = [
+const columns: List<data_table.Column> = [
   data_table.column("name", "Example", cell_class: "wrap"),
   data_table.column("score", "Test score", searchable: false, also_shows: ["written_score"]),
   data_table.column("answer", "Truth"),
   data_table.column("heap", "Lands in", filter: true),
-  data_table.actions_column("Remove"),
 ]
+
+const own_columns = columns + [data_table.actions_column("Remove")]
 
 // While the heaps are mixed, the rows don't hold the truth, so sorting or searching can't show it.
 fn row_at(position: Size) -> Row {
-  example = notebook.entries[position]
+  example = bench.entries[position]
   heap = heap_of(example.pebble(), bench.cutoff)
   name = if example.name.is_empty() { "Pebble {position + 1}" } else { example.name }
   pool = if heap.is_in_pan { "The pan" } else { "Downstream" }
@@ -58,12 +59,14 @@ fn row_at(position: Size) -> Row {
 
 fn download() {
   // Excel needs the byte-order mark to read names that aren't in ASCII.
-  Files.download(File(["\u{feff}{listing.write(notebook.entries)}"], "examples.csv"))
+  Files.download(File(["\u{feff}{listing.write(bench.entries)}"], "examples.csv"))
 }
 
 pub view ExamplesTable() {
-  live rows = List.filled_by(notebook.entries.size, position => row_at(position))
-  live table = data_table.table(@rows, row => "{row.position}", columns)
+  live rows = List.filled_by(bench.entries.size, position => row_at(position))
+  live is_own = bench.source == :examples
+  live table =
+    data_table.table(@rows, row => "{row.position}", if @is_own { own_columns } else { columns })
 
   // The focus goes on to the row that moves up.
   fn remove(position: Size) {
@@ -85,7 +88,9 @@ pub view ExamplesTable() {
       }
       view buttons() {
         <button on.click={download()}><Icon name={icons.download}/>"Download"</button>
-        <button on.click={bench.start_over_with([])}>"Remove all"</button>
+        if @is_own {
+          <button on.click={bench.start_over_with([])}>"Remove all"</button>
+        }
       }
     </DataTable>
   </section>
@@ -95,7 +100,7 @@ pub view ExamplesTable() {
 // drops the rest of a double click or tap.
 view RemoveButton(row: Row, on.remove) {
   <button
-    key={notebook.entries.size}
+    key={bench.entries.size}
     id="remove-{row.position}"
     class="icon ghost small"
     aria-label="Remove {row.name}"

@@ -1,4 +1,4 @@
-// The title, and beside it the story of the experiment that's under way.
+// The title, and beside it the story of the experiment that's under way, or a link's question.
 import icons { Icon }
 
 import ../bench
@@ -7,14 +7,20 @@ import ../rules/lessons { Lesson }
 pub view Masthead() {
   <header id="top" class="masthead">
     <h1>"Gold in the Pan"</h1>
-    <p aria-live="polite">
-      match bench.lesson {
-        some(lesson) => {
+    <div class="story">
+      <p aria-live="polite">
+        if bench.lesson is some(lesson) {
           <b>"{Int(lesson) + 1}. {lesson.title}. "</b>{lesson.story()}
+        } else if bench.linked is none {
+          "A good detector can still fill your pan with fool’s gold. Drag the gate, then make gold rarer."
+        } else if not bench.question.is_blank() {
+          <span class="question" dir="auto">{bench.question}</span>
         }
-        none => "A good detector can still fill your pan with fool’s gold. Drag the gate, then make gold rarer."
+      </p>
+      if bench.linked is not none {
+        <button on.click={bench.start_again()}><Icon name={icons.rotate_ccw}/>"Start again"</button>
       }
-    </p>
+    </div>
     <div class="buttons">
       <button on.click={go_on()}>
         if bench.lesson is none {

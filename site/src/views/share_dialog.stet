@@ -16,6 +16,12 @@ pub view ShareButton() {
   // This outlasts the dialog, so that a teacher can go back and move the gate.
   var question = ""
 
+  task take_up_question {
+    restart on bench.linked
+
+    @question = bench.question
+  }
+
   <button disabled={bench.curve.pebbles.is_empty()} on.click={@is_open = true}>
     <Icon name={icons.link}/>"Share"
   </button>

@@ -1,15 +1,16 @@
-// The choice between made-up pebbles and a teacher's own.
+// The choice between made-up pebbles, a teacher's own and a link's.
 import widgets/tabs
 
-import ../bench { Source }
+import ../bench
 import ./creek_panel { CreekPanel }
 import ./examples_panel { ExamplesPanel }
+import ./shared_panel { SharedPanel }
 
 pub view SourcePanel() {
   <tabs.Tabs
     id="source"
     aria-label="Pebbles"
-    items={Source.all}
+    items={bench.sources}
     selected={bench.source}
     on.select={bench.set_source(value)}
   >
@@ -19,6 +20,7 @@ pub view SourcePanel() {
     match bench.source {
       :generated => <CreekPanel/>
       :examples => <ExamplesPanel/>
+      :shared => <SharedPanel/>
     }
   </tabs.Panel>
 }
