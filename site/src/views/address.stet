@@ -3,16 +3,28 @@ import icons { Icon }
 
 import ../bench
 import ../rules/link
+import ./list_dialog
 
 var is_refused = false
 
-task follow_links { follow(Window.address()) }
+// Pasting a link doesn't reload the page. Unlike "hashchange", this event comes even if the address
+// had that link already.
+task follow_links {
+  loop {
+    follow(Window.address())
+    await Window.wait_for(["popstate"])
+  }
+}
 
-fn follow(address: Str) {
+action follow(address: Text) {
+  queue if running
+
+  if list_dialog.is_open { await until not list_dialog.is_open }
   fragment = address.cut('#').1 else ""
   found = link.read(fragment)
   @is_refused = found is none and link.is_meant_as_link(fragment)
   if not @is_refused { bench.open(found) }
+  if link.is_meant_as_link(fragment) { Window.scroll_to("top") }
 }
 
 pub view Refusal() {

@@ -14,7 +14,7 @@ data Problem { message: Text, may_be_heading: Bool = false }
 // The ways to lose the editor's text that may be a slip, as Cancel isn't.
 type Loss = close | fill(Text)
 
-var is_open = false
+pub var is_open = false
 
 pub fn open() { @is_open = true }
 
