@@ -24,8 +24,14 @@ pub var lesson: Lesson? = none
 // The set-up of the link that's open, as it arrived.
 pub var linked: Setup? = none
 
+// How many times a link has been opened or started again.
+pub var starts = 0
+
 // While the heaps are mixed, the page keeps back which pebbles are gold, so that a class can guess.
 pub var is_separated = true
+
+// Whether a link's examples came mixed, and have yet to be separated while they're on show.
+var is_shared_a_riddle = false
 
 // Each source has its own scale, and so its own gate. Each list has its own rarity too.
 var dials = Map<Source, Dials>()
@@ -41,6 +47,8 @@ pub live entries: List<Example> = match @source {
   :examples => notebook.entries
   :shared => @shared
 }
+
+live shows_shared_riddle = @is_shared_a_riddle and @entries == @shared
 
 pub live copies: Size = copies_that_fit(@entries, dials_of(@source).wanted_copies)
 
@@ -63,13 +71,18 @@ fn curve_of_examples() -> Curve {
 pub fn set_source(to: Source) {
   @source = to
   if to != :generated { leave_lesson() }
+  if @shows_shared_riddle { @is_separated = false }
 }
 
 pub fn set_creek(to: Creek) { @creek = to }
 pub fn set_prices(to: Prices) { @prices = to }
 pub fn set_form(to: Form) { @form = to }
 pub fn set_copies(to: Size) { @dials.get_or_insert(@source, Dials {}).wanted_copies = to }
-pub fn set_separated(is_on: Bool) { @is_separated = is_on }
+
+pub fn set_separated(is_on: Bool) {
+  @is_separated = is_on
+  if is_on and @shows_shared_riddle { @is_shared_a_riddle = false }
+}
 
 pub fn move_gate(to: Cutoff) {
   gate = @curve.axis.clamp(to)
@@ -115,15 +128,17 @@ pub fn as_setup(question: Str) -> Setup {
 
 // `setup` is none for an address that has no link.
 pub fn open(setup: Setup?) {
-  @linked = setup
+  (@linked, @is_shared_a_riddle) = (setup, false)
   if not @sources.has(@source) { @source = :generated }
   start_again()
 }
 
 pub fn start_again() {
   given = @linked else return
+  @starts += 1
   leave_lesson()
   (@prices, @form, @is_separated) = (given.prices, given.form, given.is_separated)
+  @is_shared_a_riddle = given.pebbles is :listed(_, _) and not given.is_separated
   match given.pebbles {
     :generated(scooped) => (@source, @creek) = (Source.generated, scooped)
     :listed(_, repeats) => {

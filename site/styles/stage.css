@@ -98,6 +98,7 @@
   dd { margin: 0; font-size: 1.2rem; font-weight: 700; line-height: 1.2; }
   .bar { display: block; height: 4px; border-radius: 2px; background: var(--accent); }
   .bar span { display: block; height: 100%; border-radius: 2px; background: currentColor; transition: width 0.2s; }
+  .bar.mixed span { transition: none; }
   .rate-precision dd { color: var(--gold); }
 }
 

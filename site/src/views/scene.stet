@@ -35,6 +35,7 @@ fn animate(canvas: HTMLCanvasElement) {
   measure(canvas)
   ResizeObserver(_ => measure(canvas)).observe(canvas)
   var painter = Painter(canvas, @layout), motion = Motion.unwashed(@plan)
+  var starts_seen = bench.starts
   var last_frame = await Window.next_frame()
   loop {
     if not painter.suits(@layout) { painter = Painter(canvas, @layout) }
@@ -46,6 +47,10 @@ fn animate(canvas: HTMLCanvasElement) {
     } else {
       painter.paint(@plan, motion)
       now = await Window.next_frame()
+
+      // A link's riddle is washed afresh even over the same pebbles, so no answer is left to fade.
+      if starts_seen != bench.starts and not @is_separated { motion = Motion.unwashed(@plan) }
+      starts_seen = bench.starts
 
       // A hidden tab gets no frames, so a long gap counts as a short one.
       motion.advance(@plan, min(now - last_frame, 100.0) / 1000.0)

@@ -23,7 +23,9 @@ view Meter(rate: Rate) {
     <dt>{rate.label}<small>{rate.term}</small></dt>
     <dd>
       if bench.is_separated { {percent(part, whole)} } else { "?" }
-      <span class="bar"><span style.width="{filled}%"></span></span>
+      <span class="bar" class.mixed={not bench.is_separated}>
+        <span style.width="{filled}%"></span>
+      </span>
     </dd>
   </div>
 }

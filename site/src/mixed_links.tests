@@ -1,0 +1,97 @@
+// A link whose heaps were mixed shows no answer until the visitor separates them.
+import test_tabs { BrowserTab, css, open_blank_tab, wait }
+
+import ./helpers { NoLettering, enter, heaps, open_still, rates, share, share_sample }
+import ./paint/lettering { Lettering }
+
+with test_tabs, Lettering = NoLettering {}
+
+fn heaps_at_three_cutoffs(tab: BrowserTab) -> List<Text> {
+  ["40", "50", "60"].map(cutoff => {
+    enter(tab, "Cutoff", cutoff)
+    heaps(tab)
+  })
+}
+
+fn has_no_answers(tab: BrowserTab) -> Bool {
+  not "{heaps(tab)} {rates(tab)}".bytes.any(byte => byte.is_digit())
+    and tab.count(css(".bill, .advice, #curve, .examples .mistake")) == 0
+}
+
+// The flags are painted in any frame where the pebbles show even a trace of what they are.
+fn expect_no_answers_during(tab: BrowserTab, step: fn(), time: Duration = 200ms) {
+  before = Lettering.write.calls.size
+  step()
+  always(() => has_no_answers(tab), () => wait(time))
+  words = Lettering.write.calls[before..].map(it => it.args.text)
+  expect words.any(word => word.contains("Gate"))
+  expect not words.any(word => ["missed", "false", "Cheapest"].any(it => word.contains(it)))
+}
+
+test "a random scoop opens mixed, has the same heaps once separated, and starts again mixed" {
+  set_time_limit(120s)
+  teacher = open_still(browser: "teacher")
+  teacher.click("Random scoop")
+  noted = heaps_at_three_cutoffs(teacher)
+  teacher.click("Mix and hide")
+  tab = open_still(address: share(teacher))
+  expect heaps(tab) == "? ? ? ?" and has_no_answers(tab)
+  tab.click("Separate the heaps")
+  expect heaps_at_three_cutoffs(tab) == noted and not has_no_answers(tab)
+  tab.click("Start again")
+  expect has_no_answers(tab)
+}
+
+// These are the opening page's own pebbles, so a glimpse of that would give them away.
+fn share_opening_page_mixed() -> Text {
+  teacher = open_still(browser: "teacher")
+  teacher.click("Mix and hide")
+  address = share(teacher)
+  teacher.close()
+  address
+}
+
+test "no frame or word has an answer as the page loads, or when the first wash has landed" {
+  set_time_limit(120s)
+  (address, tab) = (share_opening_page_mixed(), open_blank_tab())
+  tab.set_reduced_motion(each(true, false))
+  tab.set_frame_rate(5)
+  expect_no_answers_during(
+    tab,
+    () => always(() => has_no_answers(tab), () => tab.visit(address)),
+    time: 2s,
+  )
+}
+
+test "the answers don't fade away when the link is opened over the same pebbles, but go at once" {
+  set_time_limit(120s)
+  (address, tab) = (share_opening_page_mixed(), open_blank_tab())
+  is_pasted = each(true, false)
+  tab.set_frame_rate(5)
+  tab.visit(if is_pasted { "/" } else { address })
+  if not is_pasted { tab.click("Separate the heaps") }
+  wait(3s)
+  expect Lettering.write.calls[Lettering.write.calls.size - 1].args.text == "95 false finds"
+  tab.set_frame_rate(60)
+  wait(300ms)
+  expect_no_answers_during(tab, () => if is_pasted {
+    tab.visit(address)
+  } else {
+    tab.click("Start again")
+  })
+}
+
+test "shared examples stay mixed after the tour, or after other pebbles are separated" {
+  set_time_limit(120s)
+  tab = open_still(address: share_sample(is_mixed: true))
+  tab.click("Generated pebbles")
+  tab.click(each("Take the tour", "Separate the heaps"))
+  wait(100ms)
+  expect not has_no_answers(tab)
+  expect_no_answers_during(tab, () => tab.click("Shared"))
+
+  tab.click("Separate the heaps")
+  tab.click("Generated pebbles")
+  tab.click("Shared")
+  expect heaps(tab) == "70 2 10 4"
+}
