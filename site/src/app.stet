@@ -1,3 +1,4 @@
+import widgets/dialog
 import widgets/toasts
 
 import ./bench
@@ -45,6 +46,7 @@ view Page() {
     <Lessons/>
     <Explanation/>
     <ListDialog/>
+    <dialog.ConfirmDialog/>
     <toasts.ToastList/>
   </main>
 }

@@ -101,6 +101,18 @@ pub fn start_over_with(entries: List<Example>) -> ignorable Bool {
   true
 }
 
+// Copies the link's examples over the visitor's, unless those are no longer the ones that they
+// agreed to lose.
+pub fn keep_shared(given_up: List<Example>) {
+  if not notebook.adopt(@shared, given_up, dials_of(:examples)) { return }
+  @dials[:examples] = dials_of(:shared)
+  set_source(:examples)
+}
+
+pub fn undo() {
+  if notebook.undo() is some(before) { @dials[:examples] = before }
+}
+
 pub fn set_up(chosen: Lesson) {
   @lesson = chosen
   (@source, @creek, @prices) = (Source.generated, chosen.creek(), chosen.prices())

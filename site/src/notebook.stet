@@ -4,12 +4,15 @@ import storage
 import extra/undo as history
 import widgets/toasts
 
-import ./rules/examples { Example, max_pebbles }
+import ./rules/examples { Dials, Example, max_pebbles }
 
 data Notebook { examples: List<Example> = [] } where examples.size <= max_pebbles
 Notebook is Json
 
-var past = history.History<Notebook>.new(max_steps: 50)
+// What Undo goes back to. It has the dials if the change set those too.
+data Step { examples: List<Example>, dials: Dials? = none }
+
+var past = history.History<Step>.new(max_steps: 50)
 
 // Only the rounded scores are saved, so this lasts no longer than the page or the examples do.
 pub var warns_of_rounding = false
@@ -31,8 +34,7 @@ fn hear_other_tab() {
 
 // Every change is saved here. A tab that was frozen may have missed another's save, and then this
 // shows the newer examples, keeps them, and returns false.
-fn save(examples: List<Example>) -> Bool {
-  shown = copy @entries
+fn save(examples: List<Example>, shown: List<Example>) -> Bool {
   is_saved = @saved.change(newest => {
     if newest.examples != shown { return false }
     newest.examples = examples
@@ -51,9 +53,17 @@ fn save(examples: List<Example>) -> Bool {
 }
 
 pub fn replace_all(examples: List<Example>) -> ignorable Bool {
-  before = copy @saved.value
-  if not save(examples) { return false }
+  before = Step { examples: @entries }
+  if not save(examples, before.examples) { return false }
   if examples != before.examples { @past.record(before) }
+  true
+}
+
+// Replaces the examples that were `shown`. It's a step for Undo even if the new ones are the same,
+// since the `dials` are being replaced too.
+pub fn adopt(examples: List<Example>, shown: List<Example>, dials: Dials) -> Bool {
+  if not save(examples, shown) { return false }
+  @past.record(Step { examples: shown, dials })
   true
 }
 
@@ -61,7 +71,9 @@ pub fn add(example: Example) -> Bool { replace_all(@entries + [example]) }
 
 pub fn remove(position: Int) { replace_all(@entries[..position] + @entries[position + 1..]) }
 
-pub fn undo() {
-  var notebook = copy @saved.value
-  if @past.undo(edit notebook) { _ = save(notebook.examples) }
+// Returns the dials to put back, if there are any.
+pub fn undo() -> Dials? {
+  shown = copy @entries
+  var step = Step { examples: shown }
+  if @past.undo(edit step) and save(step.examples, shown) { step.dials } else { none }
 }

@@ -20,7 +20,7 @@ pub view ExamplesPanel() {
     <button on.click={list_dialog.open()}>
       <Icon name={icons.clipboard_list}/>"Paste or edit a list"
     </button>
-    <button disabled={not notebook.can_undo} on.click={notebook.undo()}>
+    <button disabled={not notebook.can_undo} on.click={bench.undo()}>
       <Icon name={icons.undo_2}/>"Undo"
     </button>
   </div>
