@@ -35,4 +35,5 @@
 
 @media (max-width: 370px) {
   .heap small { display: none; }
+  .panel [role="tablist"] { gap: 10px; }
 }
