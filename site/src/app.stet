@@ -42,7 +42,7 @@ view Page() {
         </section>
       </div>
     </div>
-    if not bench.entries.is_empty() { <ExamplesTable key={bench.source}/> }
+    if not bench.entries.is_empty() { <ExamplesTable key="{bench.source.name} {bench.starts}"/> }
     <Lessons/>
     <Explanation/>
     <ListDialog/>

@@ -70,6 +70,14 @@ test "a link's examples can be explored but not edited, and the visitor's own ar
   expect not tab.is_visible("Shared") and not tab.is_visible("Start again")
 }
 
+test "Start again clears a search, which would hide some of the link's examples" {
+  tab = open_still(address: share_sample())
+  tab.type(css(".examples input[type=search]"), "Locket")
+  wait(1s)
+  tab.click("Start again")
+  expect names(tab).size == 22
+}
+
 test "another tab's saves don't disturb the shared examples" {
   (tab, other) = (open_with_ring_and_nail(share_sample()), open_still())
   before = tab.screen()
