@@ -2,6 +2,7 @@ import widgets/dialog
 import widgets/toasts
 
 import ./bench
+import ./notebook
 import ./paint/lettering { CanvasLettering, Lettering }
 import ./views/address { Refusal }
 import ./views/copier { ClipboardCopier, Copier }
@@ -18,6 +19,9 @@ import ./views/tally { HeapSum, Heaps, SeparateButton }
 import ./views/verdict { Verdict }
 
 with Lettering = CanvasLettering {}, Copier = ClipboardCopier {}
+
+// Nothing is saved but by way of the notebook, so code that never uses that saves nothing.
+claim never uses Storage.set except [notebook.save]
 
 view Page() {
   <main class="dark">

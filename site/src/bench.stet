@@ -140,12 +140,16 @@ pub fn as_setup(question: Str) -> Setup {
 
 // `setup` is none for an address that has no link.
 pub fn open(setup: Setup?) {
+  claim never uses notebook.save
+
   (@linked, @is_shared_a_riddle) = (setup, false)
   if not @sources.has(@source) { @source = :generated }
   start_again()
 }
 
 pub fn start_again() {
+  claim never uses notebook.save
+
   given = @linked else return
   @starts += 1
   leave_lesson()
