@@ -39,19 +39,18 @@ pub proof fn a_change_breaks_the_seal(body: Str, changed: [u8], at: Size, byte: 
       digits_grow_with_the_number(end - dot - 1, body.size)
       prove changed[..dot] != signed_decimal(end - dot - 1)
     }
-
-    prove unseal(changed) is none
   } else if at < end {
     prove changed[start..end] == body.bytes.with_item_at(at - start, byte)
     prove changed[end..] == checksum(body).bytes
+
+    // Changing one byte always changes a CRC-32.
     crc.crc32_shows_change(0, body, at - start, byte)
     prove checksum(changed[start..end]) != checksum(body)
     prove changed.find('.') == some(start - 1)
-    prove unseal(changed) is none
   } else {
+    // The text is whole, so it doesn't match the changed checksum.
     prove changed[start..end] == body.bytes
     prove changed.find('.') == some(start - 1)
-    prove unseal(changed) is none
   }
 }
 
