@@ -30,8 +30,8 @@ pub var starts = 0
 // While the heaps are mixed, the page keeps back which pebbles are gold, so that a class can guess.
 pub var is_separated = true
 
-// Whether a link's examples came mixed, and have yet to be separated while they're on show.
-var is_shared_a_riddle = false
+// Whether a link's pebbles came mixed, and have yet to be separated while they're on show.
+var has_riddle = false
 
 // Each source has its own scale, and so its own gate. Each list has its own rarity too.
 var dials = Map<Source, Dials>()
@@ -48,7 +48,10 @@ pub live entries: List<Example> = match @source {
   :shared => @shared
 }
 
-live shows_shared_riddle = @is_shared_a_riddle and @entries == @shared
+live shows_riddle = @has_riddle and match @source {
+  :generated => @linked?.pebbles == some(:generated(@creek))
+  :examples | :shared => not @shared.is_empty() and @entries == @shared
+}
 
 pub live copies: Size = copies_that_fit(@entries, dials_of(@source).wanted_copies)
 
@@ -71,7 +74,7 @@ fn curve_of_examples() -> Curve {
 pub fn set_source(to: Source) {
   @source = to
   if to != :generated { leave_lesson() }
-  if @shows_shared_riddle { @is_separated = false }
+  if @shows_riddle { @is_separated = false }
 }
 
 pub fn set_creek(to: Creek) { @creek = to }
@@ -81,7 +84,7 @@ pub fn set_copies(to: Size) { @dials.get_or_insert(@source, Dials {}).wanted_cop
 
 pub fn set_separated(is_on: Bool) {
   @is_separated = is_on
-  if is_on and @shows_shared_riddle { @is_shared_a_riddle = false }
+  if is_on and @shows_riddle { @has_riddle = false }
 }
 
 pub fn move_gate(to: Cutoff) {
@@ -142,7 +145,7 @@ pub fn as_setup(question: Str) -> Setup {
 pub fn open(setup: Setup?) {
   claim never uses notebook.save
 
-  (@linked, @is_shared_a_riddle) = (setup, false)
+  (@linked, @has_riddle) = (setup, false)
   if not @sources.has(@source) { @source = :generated }
   start_again()
 }
@@ -154,7 +157,7 @@ pub fn start_again() {
   @starts += 1
   leave_lesson()
   (@prices, @form, @is_separated) = (given.prices, given.form, given.is_separated)
-  @is_shared_a_riddle = given.pebbles is :listed(_, _) and not given.is_separated
+  @has_riddle = not given.is_separated
   match given.pebbles {
     :generated(scooped) => (@source, @creek) = (Source.generated, scooped)
     :listed(_, repeats) => {

@@ -95,3 +95,10 @@ test "shared examples stay mixed after the tour, or after other pebbles are sepa
   tab.click("Shared")
   expect heaps(tab) == "70 2 10 4"
 }
+
+test "a link's scoop stays mixed after the visitor's own examples are separated" {
+  tab = open_still(address: share_opening_page_mixed())
+  tab.click("Your examples")
+  tab.click("Separate the heaps")
+  expect_no_answers_during(tab, () => tab.click("Generated pebbles"))
+}
