@@ -6,6 +6,9 @@ import ./helpers {
   open_with_ring_and_nail, paste_list, refusal, ring_and_nail, share, share_sample, share_thin_gold,
   story,
 }
+import ./rules/creek { Creek }
+import ./rules/score { Cutoff }
+import ./rules/wash { wash }
 
 with test_tabs
 
@@ -27,6 +30,20 @@ test "a link opens as its set-up, and Start again or a reload goes back to that"
   enter(tab, "Cutoff", "70")
   if each(true, false) { tab.click("Start again") } else { tab.reload() }
   expect_thin_gold(tab)
+}
+
+// The browser has to scoop as the rules' own tests do, which pin every setting's scoop.
+test "a link from the first version has the same random scoop" {
+  tab = open_still(
+    address: "/#74.hmI-e2Efh0KakK7pyIIXs__RBQEAwJkyG4Dw-gJEV2h5P8GfPYN_BCMakPzBLRgbFc1bBxhLCgbf379173"
+  )
+  tab.click("Separate the heaps")
+  scoop = Creek { nuggets: 10, skill: 75, luck: :random(123_456_789) }.scoop()
+  for cutoff in 30..=70 by 10 {
+    enter(tab, "Cutoff", "{cutoff}")
+    tally = wash(scoop, Cutoff.units(cutoff * 1_000_000))
+    expect heaps(tab) == "{tally.rejected} {tally.missed} {tally.false_finds} {tally.found}"
+  }
 }
 
 test "the tour takes the question's place only while it lasts" {
