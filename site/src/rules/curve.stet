@@ -1,7 +1,7 @@
 // What every cutoff would do to a batch of pebbles, what it would cost, and which is the cheapest.
 import ./axis { Axis }
 import ./score { Cutoff }
-import ./wash { Pebble, Tally, same_sides_make_same_heaps, wash }
+import ./wash { Pebble, Tally, heap_of, same_sides_make_same_heaps, wash }
 
 pub const max_price = 1000
 
@@ -199,4 +199,35 @@ pub fn Curve.next_down(self, cutoff: Cutoff) -> Cutoff? {
 
   here = @stop_at(cutoff)
   @stops.last_where(stop => stop.cutoff < here.cutoff)?.cutoff
+}
+
+// The cutoff that fills the pan from the highest score down, with at most `wanted` pebbles. Equal
+// scores travel together, so a tie that doesn't fit goes downstream whole.
+pub fn Curve.keeping_best(self, wanted: Size) -> Cutoff {
+  // The pan never has more than were asked for, and no score is passed over for a lower one.
+  claim @pebbles.count(it => heap_of(it, result).is_in_pan) <= wanted
+  claim every kept in @pebbles {
+    every other in @pebbles {
+      if heap_of(kept, result).is_in_pan and other.score >= kept.score {
+        heap_of(other, result).is_in_pan
+      }
+    }
+  }
+
+  // A pebble is only left out if it wouldn't fit along with all that score as much.
+  claim every pebble in @pebbles {
+    if pebble.score <= result { @pebbles.count(it => it.score >= pebble.score) > wanted }
+  }
+
+  // It's the highest score that went downstream, or the low end if none did.
+  claim if wanted >= @pebbles.size {
+    result == @axis.low
+  } else {
+    @pebbles.any(it => it.score == result)
+  }
+
+  claim @axis.low <= result <= @axis.high
+
+  @stops.first_where(stop => stop.tally.pan() <= wanted)?.cutoff
+    else panic("the last stop leaves the pan empty")
 }

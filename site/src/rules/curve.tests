@@ -49,3 +49,27 @@ test "a step always changes the pan, from a stop or from between two" {
   expect curve.next_down(50.0) == some(40.0) and curve.next_down(55.0) == some(40.0)
   expect curve.next_up(90.0) is none and curve.next_down(5.0) is none
 }
+
+test "the best few are kept, short of a tie that doesn't fit" {
+  cutoffs = List.filled_by(12, wanted => score.text(curve.keeping_best(wanted)))
+  expect cutoffs.join(" ") == "90 80 70 60 60 50 40 35 20 10 0 0"
+}
+
+test "a tie at the top can leave the pan empty, and no pebbles leave the gate at the low end" {
+  expect Curve([gold(60.0), pyrite(60.0), gold(5.0)], percent_axis).keeping_best(1) == 60.0
+  expect Curve([], percent_axis).keeping_best(each(0, 1)) == 0.0
+}
+
+type Small = Int where 1 <= it <= 6
+
+test "the cutoff for the best few is the next score in rank, whichever are gold" (
+  drawn: List<(Small, Bool)>,
+) {
+  pebbles =
+    drawn.map(((points, is_gold)) => Pebble { score: Cutoff.units(points * 1_000_000), is_gold })
+  ranked = pebbles.map(it => it.score).sorted().reversed()
+  traced = Curve(pebbles, percent_axis)
+  for wanted in 0..pebbles.size + 2 {
+    expect traced.keeping_best(wanted) == (ranked.get(wanted) else 0.0)
+  }
+}
