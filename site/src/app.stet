@@ -5,6 +5,7 @@ import ./bench
 import ./notebook
 import ./paint/lettering { CanvasLettering, Lettering }
 import ./views/address { Refusal }
+import ./views/best_few { BestField }
 import ./views/copier { ClipboardCopier, Copier }
 import ./views/costs_panel { CostsPanel }
 import ./views/examples_table { ExamplesTable }
@@ -34,6 +35,7 @@ view Page() {
         <Heaps/>
         <div class="toolbar">
           <CutoffField/>
+          <BestField/>
           <HeapSum/>
           <div class="buttons"><SeparateButton/><ShareButton/></div>
         </div>

@@ -1,7 +1,7 @@
-// Links on a laptop and on a phone.
+// The page and its links on a laptop and on a phone.
 import test_tabs { css, role }
 
-import ./helpers { add_example, open_sample, open_still, refusal, share }
+import ./helpers { add_example, best, enter, open_sample, open_still, refusal, share }
 
 with test_tabs
 
@@ -12,6 +12,28 @@ test "a laptop shows the sluice, the heaps and the cheapest cutoff without scrol
   tab.resize(1366, 768)
   boxes = tab.bounding_boxes(css(".masthead, #scene, .pools, .toolbar, .advice"))
   expect boxes.size == 5 and boxes.all(box => box.y >= 0.0 and box.y + box.height <= 768.0)
+}
+
+test "Keep the best is beside the cutoff on a laptop, and its note is on the first screen" {
+  tab = open_still()
+  tab.resize(each(1366, 1280), 768)
+  enter(tab, best, "141")
+  boxes = tab.bounding_boxes(css(".masthead, #scene, .pools, .toolbar, .best-note p, .advice"))
+  expect boxes.size == 6 and boxes.all(box => box.y >= 0.0 and box.y + box.height <= 768.0)
+
+  // The button that separates the heaps is the wider one.
+  tab.click("Mix and hide")
+  rows = ["Cutoff", best, "Share"].map(control => tab.bounding_box(control).y)
+  expect rows.all(y => y == rows[0])
+}
+
+test "Keep the best fits a phone, with its note just below it" {
+  tab = open_still()
+  tab.resize(each(320, 390), 800)
+  enter(tab, best, "141")
+  (field, note) = (tab.bounding_box(best), tab.bounding_box(css(".best-note p")))
+  expect 0.0 <= note.y - (field.y + field.height) <= 10.0
+  expect not ["html", ".toolbar"].any(part => tab.overflows_horizontally(css(part)))
 }
 
 test "the longest word of a question, the three tabs, the dialog and the refusal fit a phone" {

@@ -29,6 +29,10 @@ pub fn enter(tab: BrowserTab, field: Str, text: Str) {
   tab.press("enter")
 }
 
+pub const best = "Keep the best"
+
+pub fn best_note(tab: BrowserTab) -> Text { tab.texts(css(".best-note p")).join(" ") }
+
 // Where a fraction of the scale is along the sluice.
 pub fn sluice_x(tab: BrowserTab, fraction: F64) -> F64 {
   tab.bounding_box(gate).width * (0.06 + 0.88 * fraction)

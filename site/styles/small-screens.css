@@ -29,7 +29,8 @@
   .heap small { font-size: 0.64rem; }
   .heap dd { font-size: 1.25rem; }
   .cutoff input { width: 4.6rem; padding-inline: 2px; }
-  .sum { order: 1; flex-basis: 100%; text-align: center; }
+  .best-note { order: 0; }
+  .sum { order: 1; flex-basis: 100%; }
   .lessons ol, .explanation { grid-template-columns: 1fr; }
 }
 

@@ -58,7 +58,6 @@
   display: flex;
   flex-wrap: wrap;
   align-items: center;
-  justify-content: space-between;
   gap: 8px 16px;
   padding: 8px 16px;
 }
@@ -72,7 +71,35 @@
   input { width: 5.5rem; text-align: center; }
 }
 
-.sum { color: var(--muted-foreground); font-variant-numeric: tabular-nums; }
+.best {
+  display: flex;
+  align-items: center;
+  gap: 4px;
+
+  input { width: 4.2rem; padding-inline: 2px; text-align: center; }
+}
+
+/* It's small enough to fit below the toolbar on a laptop's first screen. */
+.best-note {
+  order: 1;
+  flex-basis: 100%;
+  margin-block: -3px;
+  color: var(--gold);
+  font-size: 0.8rem;
+  line-height: 1.15;
+
+  /* While it's empty it takes no row, but stays for a screen reader to watch. */
+  &:not(:has(p)) { position: absolute; }
+}
+
+/* A long sum takes two lines before it pushes the buttons onto another row. */
+.sum {
+  flex: 1 1 8rem;
+  color: var(--muted-foreground);
+  font-variant-numeric: tabular-nums;
+  line-height: 1.15;
+  text-align: center;
+}
 
 /* The verdict keeps its height, so that the gate doesn't shift under the pointer as it's dragged. */
 .verdict {
