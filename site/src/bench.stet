@@ -94,7 +94,12 @@ pub fn move_gate(to: Cutoff) {
 
 pub fn raise_gate() { move_gate(@curve.next_up(@cutoff) else return) }
 pub fn lower_gate() { move_gate(@curve.next_down(@cutoff) else return) }
-pub fn keep_best(wanted: Size) { move_gate(@curve.keeping_best(wanted)) }
+
+pub fn keep_best(wanted: Size) {
+  claim never uses notebook.save
+
+  move_gate(@curve.keeping_best(wanted))
+}
 
 // A new list may be on another scale altogether. If the gate would be off it, that starts afresh.
 // Returns false if the notebook turned the list down.

@@ -3,7 +3,7 @@ import test_tabs { BrowserTab, css }
 
 import ./helpers {
   add_example, best, best_note, bill, enter, gate, heaps, open_sample, open_still, paste_list,
-  sluice_x,
+  share, sluice_x,
 }
 
 with test_tabs
@@ -130,6 +130,32 @@ test "Enter on the number that's showing brings the cutoff down to a score" {
   enter(tab, "Cutoff", "75")
   tab.press_in(best, "enter")
   expect tab.value(best) == "4" and tab.value("Cutoff") == "71"
+}
+
+test "mixed heaps stay mixed, a link carries only the cutoff, and its Shared tab has the field too" {
+  set_time_limit(120s)
+  teacher = open_sample()
+  teacher.click("Mix and hide")
+  expect keep(teacher, "6") == "60: ? ? ? ?" and teacher.texts(css(".pool h2 b")) == ["16", "6"]
+  address = share(teacher)
+  for cutoff in ["10", "60"] { enter(teacher, "Cutoff", cutoff) }
+  expect share(teacher) == address
+
+  tab = open_still(address: address, browser: "student")
+  tab.click("Separate the heaps")
+  expect heaps(tab) == "14 2 2 4" and keep(tab, "4") == "71: 15 3 1 3"
+  tab.click("Start again")
+  expect tab.value("Cutoff") == "60" and heaps(tab) == "? ? ? ?" and tab.value(best) == "6"
+  expect tab.stored_keys(:local).is_empty()
+}
+
+test "keeping the best of my examples saves nothing, and leaves the other gates alone" {
+  tab = open_sample()
+  before = (tab.stored_keys(:local), tab.stored(:local, "examples"), tab.address())
+  enter(tab, best, "4")
+  expect (tab.stored_keys(:local), tab.stored(:local, "examples"), tab.address()) == before
+  tab.click("Generated pebbles")
+  expect tab.value("Cutoff") == "50" and tab.value(best) == "140"
 }
 
 test "the best of the longest list are kept, though its scores are a millionth apart" {

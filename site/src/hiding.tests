@@ -2,7 +2,7 @@
 // scores different answers, and expect to see no difference.
 import test_tabs { BrowserTab, TestColor, becomes_true, css, open_tab, wait }
 
-import ./helpers { enter, open_still, paste_list }
+import ./helpers { best, enter, open_still, paste_list }
 
 with test_tabs
 
@@ -74,6 +74,25 @@ test "the page reads the same whichever pebbles are gold, until the heaps are se
   rich = words(tab)
   show(tab, false)
   expect (words(tab) == rich) == is_mixed
+}
+
+test "keeping the best few reads the same whichever pebbles are gold, until they're separated" {
+  set_time_limit(120s)
+  tab = open_still()
+  tab.click("Your examples")
+  is_mixed = each(true, false)
+  if is_mixed { tab.click("Mix and hide") }
+  [rich, poor] = [true, false].map(is_rich => {
+    show(tab, is_rich)
+
+    // Each score is shared by two pebbles, so an odd number meets a tie.
+    ["1", "3", "4", "21", "99"].map(wanted => {
+      enter(tab, best, wanted)
+      "{words(tab)} {tab.value(best)} {tab.value("Cutoff")}"
+    })
+  }) else panic("there are two lists")
+
+  expect (rich == poor) == is_mixed
 }
 
 test "a lone piece of pyrite glitters while it's hidden, and is dull once it's told" {
