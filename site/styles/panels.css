@@ -137,7 +137,8 @@
 
   &[open] { display: grid; grid-template-columns: minmax(0, 1fr); gap: 12px; }
   > * { margin: 0; }
-  input { width: 100%; min-width: 0; }
+  input, textarea { width: 100%; min-width: 0; }
+  textarea { max-height: none; resize: none; }
 }
 
 .link-row {

@@ -19,7 +19,7 @@ pub view ShareButton() {
   task take_up_question {
     restart on bench.linked
 
-    @question = bench.question
+    @question = as_paragraph(bench.question)
   }
 
   <button disabled={bench.curve.pebbles.is_empty()} on.click={@is_open = true}>
@@ -33,6 +33,8 @@ pub view ShareButton() {
 // The page's own address, without the query or the link that it was opened with.
 fn bare_address() -> Text { window.origin + Window.address().cut('#').0.cut('?').0 }
 
+fn as_paragraph(text: Str) -> Text { text.lines().join(" ") }
+
 view ShareDialog(edit question: Text, on.close) {
   var page = bare_address()
   live length = @question.char_count()
@@ -42,7 +44,16 @@ view ShareDialog(edit question: Text, on.close) {
     <h2>"Share this set-up"</h2>
     <label>
       "Question"
-      <input autofocus autocomplete="off" placeholder="optional" value={edit @question}/>
+      // `rows` is for a browser that can't grow the box to fit its text.
+      <textarea
+        autofocus
+        autocomplete="off"
+        placeholder="optional"
+        rows="7"
+        value={@question}
+        on.input={@question = as_paragraph(value)}
+        on.keydown={if event.key == "Enter" { event.prevent_default() }}
+      ></textarea>
     </label>
     // Another tab can remove the examples while this is open.
     if bench.curve.pebbles.is_empty() {
