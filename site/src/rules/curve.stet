@@ -204,15 +204,8 @@ pub fn Curve.next_down(self, cutoff: Cutoff) -> Cutoff? {
 // The cutoff that fills the pan from the highest score down, with at most `wanted` pebbles. Equal
 // scores travel together, so a tie that doesn't fit goes downstream whole.
 pub fn Curve.keeping_best(self, wanted: Size) -> Cutoff {
-  // The pan never has more than were asked for, and no score is passed over for a lower one.
+  // The pan never has more than were asked for.
   claim @pebbles.count(it => heap_of(it, result).is_in_pan) <= wanted
-  claim every kept in @pebbles {
-    every other in @pebbles {
-      if heap_of(kept, result).is_in_pan and other.score >= kept.score {
-        heap_of(other, result).is_in_pan
-      }
-    }
-  }
 
   // A pebble is only left out if it wouldn't fit along with all that score as much.
   claim every pebble in @pebbles {
@@ -227,7 +220,49 @@ pub fn Curve.keeping_best(self, wanted: Size) -> Cutoff {
   }
 
   claim @axis.low <= result <= @axis.high
+  claim never panics
 
-  @stops.first_where(stop => stop.tally.pan() <= wanted)?.cutoff
+  spec last = @stops[@stops.size - 1]
+  prove every pebble in @pebbles { pebble.score <= last.cutoff }
+  prove last.tally.pan() == 0
+  at = @stops.find_where(stop => stop.tally.pan() <= wanted)
     else panic("the last stop leaves the pan empty")
+
+  // The stop before lets in too many, and all of those score at least as much as this one.
+  prove if at > 0 {
+    every pebble in @pebbles {
+      if pebble.score > @stops[at - 1].cutoff { pebble.score >= @stops[at].cutoff }
+    }
+  }
+
+  prove if at > 0 {
+    @pebbles.count(it => it.score > @stops[at - 1].cutoff) > wanted
+  }
+
+  prove if at > 0 { @pebbles.count(it => it.score >= @stops[at].cutoff) > wanted }
+  @stops[at].cutoff
+}
+
+// So where the gate lands gives no answer away while the heaps are mixed.
+pub proof fn the_best_few_go_by_scores_alone(a: Curve, b: Curve, wanted: Size) {
+  require a.axis == b.axis and a.pebbles.map(it => it.score) == b.pebbles.map(it => it.score)
+  claim a.keeping_best(wanted) == b.keeping_best(wanted)
+
+  keeps_as_many(a, b, wanted)
+  keeps_as_many(b, a, wanted)
+}
+
+proof fn keeps_as_many(a: Curve, b: Curve, wanted: Size) {
+  require a.axis == b.axis and a.pebbles.map(it => it.score) == b.pebbles.map(it => it.score)
+  claim a.keeping_best(wanted) <= b.keeping_best(wanted)
+
+  spec ours = a.keeping_best(wanted)
+  spec theirs = b.keeping_best(wanted)
+  spec scores = a.pebbles.map(it => it.score)
+  prove b.pebbles.count(it => it.score > theirs) <= wanted
+  prove scores.count(it => it > theirs) <= wanted
+  if ours > theirs {
+    prove a.pebbles.count(it => it.score >= ours) > wanted
+    prove scores.count(it => it >= ours) > wanted
+  }
 }

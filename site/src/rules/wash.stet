@@ -80,6 +80,12 @@ pub proof fn equal_scores_travel_together(a: Pebble, b: Pebble, cutoff: Cutoff) 
   claim if a.score == b.score { heap_of(a, cutoff).is_in_pan == heap_of(b, cutoff).is_in_pan }
 }
 
+pub proof fn no_higher_score_is_passed_over(kept: Pebble, other: Pebble, cutoff: Cutoff) {
+  claim if heap_of(kept, cutoff).is_in_pan and other.score > kept.score {
+    heap_of(other, cutoff).is_in_pan
+  }
+}
+
 pub proof fn raising_the_cutoff_adds_nothing(pebbles: [Pebble], low: Cutoff, high: Cutoff) {
   require low <= high
   claim every pebble in pebbles {
