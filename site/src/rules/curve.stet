@@ -222,6 +222,7 @@ pub fn Curve.keeping_best(self, wanted: Size) -> Cutoff {
   claim @axis.low <= result <= @axis.high
   claim never panics
 
+  // No score is above the last stop, so there's always one that fits.
   spec last = @stops[@stops.size - 1]
   prove every pebble in @pebbles { pebble.score <= last.cutoff }
   prove last.tally.pan() == 0
@@ -252,6 +253,7 @@ pub proof fn the_best_few_go_by_scores_alone(a: Curve, b: Curve, wanted: Size) {
   keeps_as_many(b, a, wanted)
 }
 
+// If `a` stopped at a higher score, that score wouldn't fit, and yet `b` would have kept it.
 proof fn keeps_as_many(a: Curve, b: Curve, wanted: Size) {
   require a.axis == b.axis and a.pebbles.map(it => it.score) == b.pebbles.map(it => it.score)
   claim a.keeping_best(wanted) <= b.keeping_best(wanted)
