@@ -117,6 +117,28 @@ test "a pasted row with no answer is named, though its name and score look like 
   }
 }
 
+test "a row with no answer is named, whether it has a decimal comma or blank columns before it" {
+  list = each(
+    "score\tanswer\n8,4\tyes\n4,1\t\n5,2\tno",
+    "score\tanswer\n8,4\tyes\n6,0\t\n5,2\tno",
+    "\tid\tscore\tanswer\n\t16\t3\tgold\n\t17\t0\t\n\t19\t2\tpyrite",
+    "\tid\tscore\tanswer\n\t16\t3\tgold\n\t18\t1\t\n\t19\t2\tpyrite",
+    "\t\tid\tscore\tanswer\n\t\t16\t3\tgold\n\t\t17\t0\t\n\t\t19\t2\tpyrite",
+  )
+  expect read(list) fails BadLine { number: 3, fault: :bad_answer(""), may_be_heading: false }
+}
+
+fn summary(list: Str) -> List<Text> {
+  read(list).examples.map(it => "{it.name}|{score.text(it.score)}|{it.is_gold}")
+}
+
+test "a line whose tabs can't mean a missing answer is an example, and so is one with no tab" {
+  expect summary("16\t3\t1\t\n17\t0\t0\t") == ["16|3|true", "17|0|false"]
+  expect summary("\t17\t0\n\t5\t1") == ["|17|false", "|5|true"]
+  expect summary("4,1\n6,0") == ["|4|true", "|6|false"]
+  expect summary("Ring, 92, gold\t") == ["Ring|92|true"]
+}
+
 test "a sheet's cells are read from their own columns, whichever of them are blank" {
   (name, typed_score, answer) =
     (each("", "Ring", "17", "1"), each("", "0", "1"), each("", "0", "1"))
