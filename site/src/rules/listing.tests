@@ -154,6 +154,38 @@ test "a sheet's cells are read from their own columns, whichever of them are bla
   }
 }
 
+// The row has up to two blank columns on each side, and may have no column for names.
+fn pasted_row(name: Str?, typed_score: Str, answer: Str) -> Text {
+  var cells: List<Text> = [typed_score, answer]
+  if name is some(given) { cells.insert(0, given) }
+  quote = each("", `"`)
+  written = cells.map(cell => if cell.is_blank() { cell } else { quote + cell + quote })
+  "\t".repeat(each(0..=2)) + written.join("\t") + "\t".repeat(each(0..=2))
+}
+
+test "wherever a row sits in its sheet, it's refused if its answer is blank" {
+  name: Str? = each(none, "", "Ring", "17", "4,1", "Ring 18 gold", "Lot;7;1", "Cap, 5, no")
+  typed_score = each("", "0", "1", "7", "4,1", "-6,0", "−0,1", "0.5", "1.250,0", "2000000,1")
+  row = pasted_row(name, typed_score, each("", " "))
+  if row.is_blank() { return }
+  expect read("5 no\n{row}\n6 no") fails BadLine { number: 2, .. }
+  expect read(row) fails BadLine { number: 1, .. }
+}
+
+test "wherever a row sits in its sheet, it's washed as its cells say, unless it may lack an answer" {
+  name: Str? = each(none, "", "Ring", "17", "4,1", "Ring 18 gold")
+  (typed_score, at) = each(("0", "0"), ("1", "1"), ("4,1", "4.1"), ("-0.5", "-0.5"))
+  answer = each("0", "1", "no", "gold")
+  row = pasted_row(name, typed_score, answer)
+
+  // Its score and answer could just as well be a name and a score.
+  if (name else "") == "" and answer is "0" | "1" and row.ends_with("\t") {
+    expect read(row) fails BadLine { number: 1, .. }
+  } else {
+    expect summary(row) == ["{name else ""}|{at}|{answer is "1" | "gold"}"]
+  }
+}
+
 test "a blank column that's pasted after the answers does no harm" {
   expect read("Old ring\t0.75\t1\t").examples == [ring]
   expect read("0.75\tgold\t").examples == [Example { ..ring, name: "" }]
