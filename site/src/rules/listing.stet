@@ -11,6 +11,7 @@ pub data Listing { examples: List<Example>, has_false_tie: Bool }
 pub type Fault =
   | bad_shape
   | doubtful_comma
+  | doubtful_tabs
   | misplaced_score
   | bad_score(Text)
   | bad_answer(Text)
@@ -23,6 +24,8 @@ pub fn BadLine.message(self) -> Text {
   reason = match @fault {
     :bad_shape => "Write a score and an answer, with a name before them if you like."
     :doubtful_comma => "A comma between two digits could be part of the score. Write a score such as 1250 or 0.75, and put a space after the comma that ends a name."
+    :doubtful_tabs =>
+      "The tabs at its end could be a blank score and answer. Fill those in, or remove the tabs."
     :misplaced_score =>
       "This heading has the score in the wrong column. The order is name, score, answer."
     :bad_score(cell) =>
@@ -75,9 +78,14 @@ fn lines_of(text: Str) -> List<Text> {
 
 pub fn with_plain_line_ends(text: Str) -> Text { text.replace("\r\n", "\n").replace("\r", "\n") }
 
-// A line that has no separator is split at its spaces.
 fn cells_of(line: Str) -> List<Text> {
-  trimmed = if lacks_answer(line) { line } else { line.trim() }
+  if hidden_gap(line) is some(fault) { fail fault }
+  split_line(line)
+}
+
+// A line that has no separator is split at its spaces.
+fn split_line(line: Str) -> List<Text> {
+  trimmed = line.trim()
   separator = separator_of(trimmed) else return words_of(trimmed)
   cells = split_as_csv(trimmed, separator) else fail Fault.bad_shape
   if separator == ',' and may_split_a_score(cells) { fail Fault.doubtful_comma }
@@ -116,11 +124,28 @@ fn may_split_a_score(cells: [Text]) -> Bool {
   before.is_digit() and after.is_digit() and (right.ends_with(" ") or answer.starts_with(" "))
 }
 
-// In such a row from a spreadsheet, the last tab is all that's left of the answer. Without it, a
-// name of 17 and a score of 0 would pass for pyrite that scored 17.
-fn lacks_answer(line: Str) -> Bool {
-  [_, typed_score, answer, ..] = line.split('\t').list() else return false
-  score.read(typed_score) is not none and answer.is_blank()
+// In a row from a spreadsheet, a tab at the end may be all that's left of the answer. Without it, a
+// name of 17 and a score of 0 would pass for an example, as would a score of 4,1 or a name such as
+// "Ring 18 gold". Any number of blank columns may come first.
+fn hidden_gap(line: Str) -> Fault? {
+  cells = line.split('\t').list()
+  first = try cells.find_where(cell => not cell.is_blank())
+  last = try cells.find_last_where(cell => not cell.is_blank())
+  (filled, blanks) = (last - first + 1, cells.size - 1 - last)
+  if filled <= 2 and blanks >= 1 and score.may_be_number(cells[last].replace(`"`, "")) {
+    return :bad_answer("")
+  }
+
+  if filled == 1 and blanks >= 2 and passes_for_example(cells[last]) {
+    :doubtful_tabs
+  } else {
+    none
+  }
+}
+
+fn passes_for_example(cell: Str) -> Bool {
+  _ = example_from(split_line(cell)) catch _ { return false }
+  true
 }
 
 fn words_of(line: Str) -> List<Text> {

@@ -137,6 +137,13 @@ test "a line whose tabs can't mean a missing answer is an example, and so is one
   expect summary("\t17\t0\n\t5\t1") == ["|17|false", "|5|true"]
   expect summary("4,1\n6,0") == ["|4|true", "|6|false"]
   expect summary("Ring, 92, gold\t") == ["Ring|92|true"]
+  expect summary("name,score (0-9),answer\t\t\n,,\t\t\n6.9,1\t\n0.125,0\t\n4, 1\t")
+    == ["|6.9|true", "|0.125|false", "|4|true"]
+}
+
+test "a name that looks like an example, before two blank cells, is refused for its tabs" {
+  expect refusal("Ring 18 gold\t\t")
+    == "Line 1: The tabs at its end could be a blank score and answer. Fill those in, or remove the tabs."
 }
 
 test "a sheet's cells are read from their own columns, whichever of them are blank" {

@@ -17,6 +17,12 @@ pub fn read(typed: Str) -> Cutoff? {
 
 pub fn read_score(typed: Str) -> Score? { Score.of(try read(typed)) }
 
+// This also allows for a point between thousands, as in "1.250,5", which `read` refuses.
+pub fn may_be_number(typed: Str) -> Bool {
+  is_grouped = may_mark_thousands(typed.trim().cut(',').0.replace(".", ","))
+  read(if is_grouped { typed.replace(".", "") } else { typed }) is not none
+}
+
 // This is for a number that `read` accepts.
 pub fn read_exact(typed: Str) -> Exact {
   plain = plain_spelling(typed) else panic("it has been read")
