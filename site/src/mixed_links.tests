@@ -6,6 +6,12 @@ import ./paint/lettering { Lettering }
 
 with test_tabs, Lettering = NoLettering {}
 
+const gold = "Gold in the creek"
+
+// The places on that slider for 10 and 20 nuggets.
+const ten = "3"
+const twenty = "4"
+
 fn heaps_at_three_cutoffs(tab: BrowserTab) -> List<Text> {
   ["40", "50", "60"].map(cutoff => {
     enter(tab, "Cutoff", cutoff)
@@ -101,4 +107,67 @@ test "a link's scoop stays mixed after the visitor's own examples are separated"
   tab.click("Your examples")
   tab.click("Separate the heaps")
   expect_no_answers_during(tab, () => tab.click("Generated pebbles"))
+}
+
+// Two of the tour's experiments have these pebbles too.
+fn open_thin_gold_mixed() -> BrowserTab {
+  teacher = open_still(browser: "teacher")
+  teacher.type(gold, ten)
+  teacher.click("Mix and hide")
+  address = share(teacher, question: "How much of the pan is gold?")
+  teacher.close()
+  open_still(address: address)
+}
+
+test "a link's scoop is mixed when the gold is slid back to it, until it's separated itself" {
+  tab = open_thin_gold_mixed()
+  tab.type(gold, twenty)
+  tab.click("Separate the heaps")
+  expect heaps(tab) == "882 2 98 18"
+  wait(100ms)
+  expect_no_answers_during(tab, () => tab.type(gold, ten))
+  expect heaps(tab) == "? ? ? ?"
+
+  tab.click("Separate the heaps")
+  expect heaps(tab) == "891 1 99 9"
+  for place in [twenty, ten] { tab.type(gold, place) }
+  expect heaps(tab) == "891 1 99 9"
+}
+
+test "a link's scoop is mixed after the tour, even if an experiment has just shown its answers" {
+  tab = open_thin_gold_mixed()
+  tab.click("Take the tour")
+  tab.click("Leave the tour")
+  tab.type(gold, ten)
+  expect heaps(tab) == "? ? ? ?" and has_no_answers(tab)
+
+  tab.click("Start again")
+  tab.click("Set it up: The lazy prospector")
+  expect heaps(tab) == "990 10 0 0"
+  tab.click("Leave the tour")
+  expect heaps(tab) == "? ? ? ?"
+  enter(tab, "Cutoff", "50")
+  expect heaps(tab) == "? ? ? ?" and has_no_answers(tab)
+}
+
+test "the tour's answers don't fade away under the link's question, but go at once" {
+  set_time_limit(120s)
+  tab = open_thin_gold_mixed()
+  tab.set_frame_rate(5)
+  tab.set_reduced_motion(false)
+  tab.click("Set it up: The lazy prospector")
+  wait(3s)
+  tab.set_frame_rate(60)
+  wait(300ms)
+  expect Lettering.write.calls.any(it => it.args.text == "10 missed")
+  expect_no_answers_during(tab, () => tab.click("Leave the tour"))
+}
+
+test "a link's examples that were kept are mixed when Undo brings them back" {
+  tab = open_still(address: share_sample(is_mixed: true))
+  tab.click("Keep as mine")
+  tab.click("Remove all")
+  tab.click("Separate the heaps")
+  expect_no_answers_during(tab, () => tab.click("Undo"))
+  expect heaps(tab) == "? ? ? ?"
 }
