@@ -53,6 +53,9 @@ live shows_riddle = @has_riddle and match @source {
   :examples | :shared => not @shared.is_empty() and @entries == @shared
 }
 
+// Outside the tour, a link's mixed pebbles show no answer until they've been separated.
+tested claim if @shows_riddle and @lesson is none { not @is_separated }
+
 pub live copies: Size = copies_that_fit(@entries, dials_of(@source).wanted_copies)
 
 pub live curve = match @source {

@@ -1,4 +1,5 @@
 // A link whose heaps were mixed shows no answer until the visitor separates them.
+import random
 import test_tabs { BrowserTab, css, open_blank_tab, wait }
 
 import ./helpers { NoLettering, enter, heaps, open_still, rates, share, share_sample }
@@ -170,4 +171,64 @@ test "a link's examples that were kept are mixed when Undo brings them back" {
   tab.click("Separate the heaps")
   expect_no_answers_during(tab, () => tab.click("Undo"))
   expect heaps(tab) == "? ? ? ?"
+}
+
+// What a visitor has done, kept apart from the page's own account of it.
+data Visit {
+  is_generated: Bool = true,
+  nuggets: Int = 10,
+  skill: Int = 90,
+  is_touring: Bool = false,
+  is_mixed: Bool = true,
+  has_solved: Bool = false,
+}
+
+fn Visit.is_at_link(self) -> Bool { @is_generated and @nuggets == 10 and @skill == 90 }
+
+fn Visit.set_up(edit self, tab: BrowserTab, title: Str, nuggets: Int, is_mixed: Bool) {
+  tab.click("Set it up: {title}")
+  self = Visit { nuggets, is_touring: true, is_mixed, has_solved: @has_solved }
+}
+
+fn Visit.wander(edit self, tab: BrowserTab, edit rng: random.Rng) {
+  match rng.below(12) {
+    0 | 1 | 2 if @is_mixed and (not @is_at_link() or rng.below(3) == 0) => {
+      tab.click("Separate the heaps")
+      (@is_mixed, @has_solved) = (false, @has_solved or @is_at_link())
+    }
+    0..=4 if @is_touring => {
+      tab.click("Leave the tour")
+      @is_touring = false
+    }
+    0..=5 if @is_generated and @skill == 90 => {
+      tab.type(gold, if @nuggets == 10 { twenty } else { ten })
+      @nuggets = if @nuggets == 10 { 20 } else { 10 }
+    }
+    0..=7 if @is_generated => {
+      @skill = if @skill == 90 { 80 } else { 90 }
+      tab.type("Detector’s skill", "{@skill}")
+    }
+    0..=8 => {
+      tab.click(if @is_generated { "Your examples" } else { "Generated pebbles" })
+      (@is_generated, @is_touring) = (not @is_generated, false)
+    }
+    9 => @set_up(tab, "The lazy prospector", 10, false)
+    10 => @set_up(tab, "The gold runs thin", 10, true)
+    else => {
+      tab.click("Start again")
+      self = Visit {}
+    }
+  }
+
+  if @is_at_link() and not @is_touring and not @has_solved { @is_mixed = true }
+}
+
+test "whichever way a visitor goes, the heaps are mixed just when they should be" {
+  set_time_limit(180s)
+  var rng = random.new(each(1, 2)), visit = Visit {}
+  tab = open_thin_gold_mixed()
+  for _ in 0..50 {
+    visit.wander(tab, edit rng)
+    expect (visit, heaps(tab) == "? ? ? ?") == (visit, visit.is_mixed)
+  }
 }
