@@ -24,7 +24,7 @@ pub var lesson: Lesson? = none
 // The set-up of the link that's open, as it arrived.
 pub var linked: Setup? = none
 
-// How many times a link has been opened or started again.
+// How many times a link has been opened or started again, or has had its riddle mixed again.
 pub var starts = 0
 
 // While the heaps are mixed, the page keeps back which pebbles are gold, so that a class can guess.
@@ -67,6 +67,15 @@ pub live cutoff = @curve.axis.clamp(dials_of(@source).gate else @curve.axis.cuto
 pub live tally = wash(@curve.pebbles, @cutoff)
 pub live cheapest = @curve.cheapest(@prices)
 
+// The link's pebbles can come back by a slider, a tab, Undo or another tab's save, or be left over
+// from the tour. This catches them all, before the page is drawn.
+task mix_riddle {
+  run while @shows_riddle and @lesson is none and @is_separated
+
+  @is_separated = false
+  @starts += 1
+}
+
 fn dials_of(which: Source) -> Dials { @dials.get(which) else Dials {} }
 
 fn curve_of_examples() -> Curve {
@@ -77,7 +86,6 @@ fn curve_of_examples() -> Curve {
 pub fn set_source(to: Source) {
   @source = to
   if to != :generated { leave_lesson() }
-  if @shows_riddle { @is_separated = false }
 }
 
 pub fn set_creek(to: Creek) { @creek = to }
