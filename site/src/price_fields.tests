@@ -1,7 +1,7 @@
 // A price has a field and a slider, and the one that was used last decides it.
 import test_tabs { BrowserTab, css, open_blank_tab }
 
-import ./helpers { bill, cheapest, heaps }
+import ./helpers { bill, cheapest, enter, gate, heaps, share_thin_gold, sluice_x }
 
 with test_tabs
 
@@ -50,4 +50,70 @@ test "a tap on a false find's slider replaces what was typed, and a tap elsewher
   expect tab.value(Mistake.false_find.field) == "10" and bill(tab) == "$975"
   tab.tap(css("h1"))
   expect tab.value(Mistake.false_find.field) == "10" and bill(tab) == "$975"
+}
+
+type Touch = tap | swipe | click
+
+fn use_slider(tab: BrowserTab, slider: Str, touch: Touch, x: F64) {
+  y = tab.bounding_box(slider).height / 2.0
+  match touch {
+    :tap => tab.finger_down(slider, x, y)
+    :swipe => {
+      tab.finger_down(slider, x + 30.0, y)
+      tab.finger_move(slider, x, y)
+    }
+    :click => {
+      tab.point_at(slider, x, y)
+      tab.pointer_down()
+    }
+  }
+
+  if touch == :click { tab.pointer_up() } else { tab.finger_up() }
+}
+
+// What the field says, and the price that the bill uses.
+fn shown(tab: BrowserTab, mistake: Mistake) -> (Text, Text) {
+  term = tab.texts(css(".bill span"))[Int(mistake)]
+  (tab.value(mistake.field), term.cut('$').1 else "")
+}
+
+test "however a price's slider is used, and whatever was typed before, its price is the one" {
+  set_time_limit(180s)
+  (tab, touch) = (open_phone(), each(Touch.tap, Touch.swipe, Touch.click))
+
+  // The slider is at 5 to begin with, and 70 would put it at 50, so it needn't always move.
+  for i, (typed, is_entered, price) in [
+    ("70", false, 100), ("70", false, 5), ("70", false, 50), ("70", true, 50), ("70", true, 5),
+    ("5000", false, 100), ("5000", false, 5), ("ten", true, 5), ("", false, 5), ("", false, 0),
+  ] {
+    mistake = Mistake.all[(i + Int(touch)) % 2]
+    enter(tab, mistake.field, "5")
+    tab.type(mistake.field, typed)
+    if is_entered { tab.press("enter") }
+    use_slider(tab, mistake.slider, touch, slider_x(tab, mistake.slider, price))
+    expect (i, shown(tab, mistake)) == (i, ("{price}", "{price}"))
+    tab.press("enter")
+    tab.tap(css("h2", text: "What a mistake costs"))
+    expect (i, shown(tab, mistake)) == (i, ("{price}", "{price}"))
+  }
+}
+
+test "a link's price replaces one that's half typed" {
+  (address, tab) = (share_thin_gold(), open_phone())
+  tab.type(Mistake.missed.field, "70")
+  tab.visit(address)
+  expect shown(tab, :missed) == ("20", "20")
+  tab.tap(css("h1"))
+  expect shown(tab, :missed) == ("20", "20")
+}
+
+test "a finger on the gate replaces a cutoff that's half typed, even where the gate is already" {
+  (tab, touch) = (open_phone(), each(Touch.tap, Touch.swipe, Touch.click))
+  for cutoff in [50, 30] {
+    tab.type("Cutoff", "70")
+    use_slider(tab, gate, touch, sluice_x(tab, F64(cutoff) / 100.0))
+    expect tab.value("Cutoff") == "{cutoff}"
+    tab.tap(css("h1"))
+    expect tab.value("Cutoff") == "{cutoff}"
+  }
 }
