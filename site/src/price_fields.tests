@@ -1,5 +1,5 @@
 // A price has a field and a slider, and the one that was used last decides it.
-import test_tabs { BrowserTab, css, open_blank_tab }
+import test_tabs { BrowserTab, css, open_blank_tab, role }
 
 import ./helpers { bill, cheapest, enter, gate, heaps, share_thin_gold, sluice_x }
 
@@ -114,6 +114,27 @@ test "a finger on the gate replaces a cutoff that's half typed, even where the g
     use_slider(tab, gate, touch, sluice_x(tab, F64(cutoff) / 100.0))
     expect tab.value("Cutoff") == "{cutoff}"
     tab.tap(css("h1"))
-    expect tab.value("Cutoff") == "{cutoff}"
+    expect tab.value("Cutoff") == "{cutoff}" and tab.texts(role(:alert)).is_empty()
+  }
+}
+
+test "a finger that scrolls the page from a price's knob leaves the price alone" {
+  (tab, slider) = (open_phone(), Mistake.missed.slider)
+  enter(tab, Mistake.missed.field, "70")
+  x = slider_x(tab, slider, 50)
+  tab.finger_down(slider, x, 8.0)
+  tab.finger_move(slider, x, -120.0)
+  tab.finger_up()
+  expect shown(tab, :missed) == ("70", "70")
+}
+
+test "a price that's typed after a tap on the slider is taken, even if it's been there before" {
+  (tab, key) = (open_phone(), each("enter", "tab"))
+  for typed in ["5", "70"] {
+    tab.type(Mistake.missed.field, "70")
+    tap_slider(tab, Mistake.missed.slider, 200)
+    tab.type(Mistake.missed.field, typed)
+    tab.press(key)
+    expect shown(tab, :missed) == (typed, typed)
   }
 }

@@ -1,4 +1,6 @@
 // The price of each mistake, the bill at the gate, and the cutoff with the lowest bill.
+import editing { Draft }
+
 import ../bench
 import ../rules/curve { Price, Prices, max_price }
 import ../rules/score
@@ -32,7 +34,39 @@ pub view CostsPanel() {
   }
 }
 
+// A finger on the slider leaves the focus in the field, so the field has to be told to drop what
+// was typed.
 view PriceDial(label: Str, price: Price, on.set: Price) {
+  var typed = Draft.of(price)
+
+  task follow_price {
+    restart on price
+
+    show(price)
+  }
+
+  fn show(shown: Price) {
+    if @typed.value() != some(shown) { @typed.set(shown) }
+  }
+
+  fn pick(picked: Price) {
+    show(picked)
+    on.set(picked)
+  }
+
+  fn enter() {
+    if @typed.value() is some(entered) { on.set(entered) }
+  }
+
+  fn leave() {
+    if @typed.value() is none { show(price) } else { enter() }
+  }
+
+  // A press on the knob chooses its price too, though the slider reports no change.
+  fn press(event: PointerEvent, place: Str) {
+    if event.button == 0 and place.to_int() is some(rung) { pick(price_rungs[rung]) }
+  }
+
   <div class="price">
     <label>
       <span>{label}</span>
@@ -41,8 +75,11 @@ view PriceDial(label: Str, price: Price, on.set: Price) {
         <input
           aria-label="Cost of {label.lower_ascii()}"
           inputmode="numeric"
-          value={price}
-          on.change={on.set(value)}
+          value={edit @typed}
+          on.change={enter()}
+          // The browser reports no change if the text is back to what it was before the slider's.
+          on.keydown.enter={enter()}
+          on.blur={leave()}
         />
       </span>
     </label>
@@ -51,7 +88,10 @@ view PriceDial(label: Str, price: Price, on.set: Price) {
       rungs={price_rungs}
       at={price}
       spoken={dollars(price)}
-      on.pick={on.set(value)}
+      on.pick={pick(value)}
+      // A finger may only be scrolling the page, so it doesn't count until it lifts.
+      on.pointerdown={if not event.touch { press(event, value) }}
+      on.pointerup={if event.touch { press(event, value) }}
     />
   </div>
 }

@@ -7,6 +7,10 @@ import ../rules/score { Cutoff }
 
 data Drag { pointer: Int, began_at: Cutoff }
 
+// Each finger that lets go of the gate renews the cutoff's field. That may still have the focus,
+// and what was typed in it would otherwise come back.
+var touches = 0
+
 // An invisible slider that lies over a drawing of the axis, which runs from `left` to `right`.
 pub view GateSlider(label: Str, left: F64, right: F64, ...div) {
   var drag: Drag? = none
@@ -26,7 +30,9 @@ pub view GateSlider(label: Str, left: F64, right: F64, ...div) {
 
   fn release(event: PointerEvent) {
     follow(event)
-    if @drag?.pointer == some(event.id) { @drag = none }
+    if @drag?.pointer != some(event.id) { return }
+    @drag = none
+    if event.touch { @touches += 1 }
   }
 
   fn put_back() {
@@ -78,6 +84,7 @@ pub view CutoffField() {
       <Icon name={icons.chevron_left}/>
     </button>
     <input
+      key={@touches}
       id="cutoff"
       autocomplete="off"
       value={score.text(bench.cutoff)}
