@@ -1,7 +1,7 @@
 // A price has a field and a slider, and the one that was used last decides it.
 import test_tabs { BrowserTab, css, open_blank_tab, role }
 
-import ./helpers { bill, cheapest, enter, gate, heaps, share_thin_gold, sluice_x }
+import ./helpers { bill, cheapest, enter, gate, heaps, open_still, share_thin_gold, sluice_x }
 
 with test_tabs
 
@@ -136,5 +136,22 @@ test "a price that's typed after a tap on the slider is taken, even if it's been
     tab.type(Mistake.missed.field, typed)
     tab.press(key)
     expect shown(tab, :missed) == (typed, typed)
+  }
+}
+
+const allowed = "A price is a whole number from 0 to 1,000. Type just its digits."
+
+test "a price that's refused gets a message that says what's allowed" {
+  set_time_limit(120s)
+  (tab, mistake) = (open_still(), each(Mistake.missed, Mistake.false_find))
+  for typed in ["5000", "2.5", "$7", "-1", "ten"] {
+    enter(tab, mistake.field, typed)
+    expect tab.texts(role(:alert)) == [allowed] and bill(tab) == "$120"
+  }
+
+  for (typed, total) in [("1,000", "$5,095"), ("0", "$95"), ("1000", "$5,095")] {
+    if mistake == :false_find { enter(tab, mistake.field, "1") }
+    enter(tab, Mistake.missed.field, typed)
+    expect tab.texts(role(:alert)).is_empty() and bill(tab) == total
   }
 }
