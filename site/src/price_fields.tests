@@ -155,3 +155,37 @@ test "a price that's refused gets a message that says what's allowed" {
     expect tab.texts(role(:alert)).is_empty() and bill(tab) == total
   }
 }
+
+test "whatever is typed for a price is taken or explained, however the field is left" {
+  set_time_limit(180s)
+  (tab, key) = (open_still(), each("enter", "tab"))
+  taken = [
+    ("0", "0"), ("+7", "7"), (" 8 ", "8"), ("009", "9"), ("٦", "6"), ("７", "7"), ("999", "999"),
+  ]
+  refused = ["1001", "9".repeat(20), "7.0", "7,5", "1.000", "1 000", "1e2", "-", "7$"]
+  for i, typed in refused {
+    mistake = Mistake.all[i % 2]
+    (spelling, price) = taken[i % taken.size]
+    tab.type(mistake.field, spelling)
+    tab.press(key)
+    expect shown(tab, mistake).1 == price and tab.texts(role(:alert)).is_empty()
+
+    tab.type(mistake.field, typed)
+    tab.press(key)
+    expect (typed, tab.texts(role(:alert))) == (typed, [allowed])
+    expect shown(tab, mistake) == (if key == "enter" { typed } else { price }, price)
+  }
+}
+
+test "the message goes when a price is chosen, and doesn't move a button from under a click" {
+  tab = open_still()
+  tab.type(Mistake.missed.field, "5000")
+  tab.click("Go there")
+  expect tab.texts(role(:alert)) == [allowed] and tab.is_disabled("Go there")
+  tab.type(Mistake.missed.slider, "6")
+  expect tab.texts(role(:alert)).is_empty()
+
+  enter(tab, Mistake.missed.field, "5000")
+  tab.click("Take the tour")
+  expect tab.texts(role(:alert)).is_empty() and shown(tab, :missed) == ("1", "1")
+}
