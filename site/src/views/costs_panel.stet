@@ -10,6 +10,10 @@ import ./ladder { Ladder }
 
 const price_rungs = [0, 1, 2, 3, 4, 5, 7, 10, 15, 20, 30, 50, 100, 200, 500, max_price]
 
+// This is set while a price is being typed. A message that waited for the field to be left would
+// move a button from under the click that left it.
+var is_refused = false
+
 pub view CostsPanel() {
   <div class="prices">
     <PriceDial
@@ -23,6 +27,11 @@ pub view CostsPanel() {
       on.set={bench.set_prices(Prices { ..bench.prices, false_find: value })}
     />
   </div>
+  if @is_refused {
+    <p class="problem" role="alert">
+      "A price is a whole number from 0 to {max_price.with_commas()}. Type just its digits."
+    </p>
+  }
   if bench.curve.pebbles.is_empty() {
     <p class="withheld">"Add some examples to see what their mistakes cost."</p>
   } else if not bench.is_separated {
@@ -46,6 +55,7 @@ view PriceDial(label: Str, price: Price, on.set: Price) {
   }
 
   fn show(shown: Price) {
+    @is_refused = false
     if @typed.value() != some(shown) { @typed.set(shown) }
   }
 
@@ -59,7 +69,7 @@ view PriceDial(label: Str, price: Price, on.set: Price) {
   }
 
   fn leave() {
-    if @typed.value() is none { show(price) } else { enter() }
+    if @typed.value() is none { @typed.set(price) } else { enter() }
   }
 
   // A press on the knob chooses its price too, though the slider reports no change.
@@ -76,6 +86,7 @@ view PriceDial(label: Str, price: Price, on.set: Price) {
           aria-label="Cost of {label.lower_ascii()}"
           inputmode="numeric"
           value={edit @typed}
+          on.input={@is_refused = @typed.value() is none and not @typed.text().is_blank()}
           on.change={enter()}
           // The browser reports no change if the text is back to what it was before the slider's.
           on.keydown.enter={enter()}
