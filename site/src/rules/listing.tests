@@ -336,3 +336,39 @@ test "a title may have another separator in it, which doesn't move the score's c
     ..,
   }
 }
+
+// What a cell in quotes stands for, if every quote inside it is doubled.
+fn unquoted(cell: Str) -> Text? {
+  inside = try (try cell.strip_prefix(`"`)).strip_suffix(`"`)
+  if inside.replace(`""`, "").contains(`"`) { none } else { inside.replace(`""`, `"`) }
+}
+
+test "however a name's quotes fall, it's read as typed or as in a CSV file, or they're blamed" {
+  (gap, stray) = each((",", ";"), (", ", "\t"), (";", ","), ("\t", ","))
+  var typed: List<Text> = [""]
+  for _ in 0..6 {
+    typed = typed.flat_map(name => [`"`, "a", " ", stray].map(key => "{name}{key}"))
+    for name in typed.filter(it => it == it.trim()) {
+      list = "5 no\n{name}{gap}40{gap}gold"
+      match if name.starts_with(`"`) { unquoted(name) } else { name } {
+        some(meant) => {
+          expect (name, summary(list)[1]) == (name, "{meant.trim()}|40|true")
+        }
+        none => {
+          expect (name, refusal(list).starts_with("Line 2: A double quote")) == (name, true)
+        }
+      }
+    }
+  }
+}
+
+test "a quoted name that has a line break is refused, and isn't read as two lines" {
+  first_line = each("Old", "Big old", "Lot 7 1", "Lot, 7, 1")
+  list = "\"{first_line}\n{each("", "in a box 5 no\n")}ring\"{each(",40,gold", "\t40\tgold")}"
+  expect refusal(list).starts_with("Line 1: A double quote")
+}
+
+test "a line that's split at its spaces keeps its quotes" {
+  expect summary("\"Old ring\" 40 gold\n\"Big 5 no\n\"Cap\",6,no\n18\" chain 7 no")
+    == [`"Old ring"|40|true`, `"Big|5|false`, "Cap|6|false", `18" chain|7|false`]
+}
