@@ -10,6 +10,7 @@ pub data Listing { examples: List<Example>, has_false_tie: Bool }
 
 pub type Fault =
   | bad_shape
+  | bad_quote
   | doubtful_comma
   | doubtful_tabs
   | misplaced_score
@@ -23,6 +24,8 @@ pub data BadLine { number: Int, fault: Fault, may_be_heading: Bool = false }
 pub fn BadLine.message(self) -> Text {
   reason = match @fault {
     :bad_shape => "Write a score and an answer, with a name before them if you like."
+    :bad_quote => "A double quote is the trouble. If a name begins with one, put the whole name in quotes, on one line, and double each quote inside it. "
+      + `For "Big" nugget, write """Big"" nugget". A score or an answer needs none.`
     :doubtful_comma => "A comma between two digits could be part of the score. Write a score such as 1250 or 0.75, and put a space after the comma that ends a name."
     :doubtful_tabs =>
       "The tabs at its end could be a blank score and answer. Fill those in, or remove the tabs."
@@ -43,9 +46,10 @@ pub fn read(text: Str, has_heading: Bool = false) -> Listing {
   claim if succeeds { result.examples.size <= max_pebbles }
 
   var found = List<Example>(), scores = List<Rounded>(), has_begun = false
-  for index, line in lines_of(text) {
+  lines = lines_of(text)
+  for index, line in lines {
     (number, is_first) = (index + 1, not has_begun)
-    cells = cells_of(line) catch fault {
+    cells = cells_of(line, lines[index + 1..]) catch fault {
       if not (is_first and has_heading) { fail BadLine { number, fault, may_be_heading: is_first } }
       titles_of(line, text)
     }
@@ -78,7 +82,8 @@ fn lines_of(text: Str) -> List<Text> {
 
 pub fn with_plain_line_ends(text: Str) -> Text { text.replace("\r\n", "\n").replace("\r", "\n") }
 
-fn cells_of(line: Str) -> List<Text> {
+fn cells_of(line: Str, later_lines: [Text]) -> List<Text> {
+  if name_runs_on(line, later_lines) { fail Fault.bad_quote }
   if hidden_gap(line) is some(fault) { fail fault }
   split_line(line)
 }
@@ -87,7 +92,7 @@ fn cells_of(line: Str) -> List<Text> {
 fn split_line(line: Str) -> List<Text> {
   trimmed = line.trim()
   separator = separator_of(trimmed) else return words_of(trimmed)
-  cells = split_as_csv(trimmed, separator) else fail Fault.bad_shape
+  cells = split_as_csv(trimmed, separator) else fail Fault.bad_quote
   if separator == ',' and may_split_a_score(cells) { fail Fault.doubtful_comma }
   cells.map(cell => Text(cell.trim()))
 }
@@ -101,10 +106,23 @@ fn titles_of(heading: Str, list: Str) -> List<Text> {
   split_as_csv(trimmed, separator) else trimmed.split(separator).list().map(title => Text(title))
 }
 
+// A quote is plain text in a cell that doesn't begin with one. Only a quote can make this fail.
 fn split_as_csv(line: Str, separator: csv.Separator) -> List<Text>? {
-  rows = csv.rows(csv.repair(line, separator), separator) catch _ { return none }
+  repaired = csv.repair(line, separator, csv.Leniency { quotes: :allow_bare })
+  rows = csv.rows(repaired, separator) catch _ { return none }
   rows.first()
 }
+
+// A spreadsheet puts quotes around a name that has a line break. Its lines could pass for examples
+// of their own, the last with a name that ends in a quote.
+fn name_runs_on(line: Str, later_lines: [Text]) -> Bool {
+  line.trim().starts_with(`"`)
+    and has_odd_quote(line)
+    and later_lines.first_where(later => has_odd_quote(later)) is some(last)
+    and separator_of(last.trim()) is not none
+}
+
+fn has_odd_quote(line: Str) -> Bool { line.bytes.count(byte => byte == '"') % 2 == 1 }
 
 // A name or a score may have a comma in it, but an answer can't, so a line's last separator is the
 // real one.
