@@ -179,6 +179,12 @@ test "wherever a row sits in its sheet, it's refused if its answer is blank" {
   expect read(row) fails BadLine { number: 1, .. }
 }
 
+test "a note beyond a blank answer doesn't pass for the row's score and answer" {
+  row = pasted_row(each(none, "", "Ring", "17"), each("0", "4,1"), "")
+  expect read(row + each("\tretest, 3, no", "\t;1\t")) fails BadLine { number: 1, .. }
+  expect read("17\t\t0") fails BadLine { fault: :bad_score(""), .. }
+}
+
 test "wherever a row sits in its sheet, it's washed as its cells say, unless it may lack an answer" {
   name: Str? = each(none, "", "Ring", "17", "4,1", "Ring 18 gold")
   (typed_score, at) = each(("0", "0"), ("1", "1"), ("4,1", "4.1"), ("-0.5", "-0.5"))
