@@ -142,23 +142,21 @@ fn may_split_a_score(cells: [Text]) -> Bool {
   before.is_digit() and after.is_digit() and (right.ends_with(" ") or answer.starts_with(" "))
 }
 
-// In a row from a spreadsheet, a tab at the end may be all that's left of the answer. Without it, a
-// name of 17 and a score of 0 would pass for an example, as would a score of 4,1 or a name such as
-// "Ring 18 gold". Any number of blank columns may come first.
+// In a row from a spreadsheet, a tab may be all that's left of the answer. Without it, a name of 17
+// and a score of 0 would pass for an example, as would a score of 4,1 or a name such as "Ring 18
+// gold". Any number of blank columns may come first.
 fn hidden_gap(line: Str) -> Fault? {
   cells = line.split('\t').list()
   first = try cells.find_where(cell => not cell.is_blank())
   last = try cells.find_last_where(cell => not cell.is_blank())
-  (filled, blanks) = (last - first + 1, cells.size - 1 - last)
-  if filled <= 2 and blanks >= 1 and score.may_be_number(cells[last].replace(`"`, "")) {
-    return :bad_answer("")
+  for at in first..min(first + 2, cells.size - 1) {
+    // A blank between two cells isn't hidden if the line is going to be split at its tabs.
+    is_hidden = cells[at + 1].is_blank() and (at == last or separator_of(line.trim()) != some('\t'))
+    if is_hidden and score.may_be_number(cells[at].replace(`"`, "")) { return :bad_answer("") }
   }
 
-  if filled == 1 and blanks >= 2 and passes_for_example(cells[last]) {
-    :doubtful_tabs
-  } else {
-    none
-  }
+  may_be_name = first == last and last + 2 < cells.size
+  if may_be_name and passes_for_example(cells[last]) { :doubtful_tabs } else { none }
 }
 
 fn passes_for_example(cell: Str) -> Bool {
