@@ -5,7 +5,7 @@ import ./wash { Pebble, Tally, heap_of, same_sides_make_same_heaps, wash }
 
 pub const max_price = 1000
 
-pub type Price = Int where 0 <= it <= max_price
+pub type Price = Int where 0 <= it <= max_price, "Enter a whole number from 0 to 1000."
 pub data Prices { missed: Price, false_find: Price }
 
 pub fn Prices.of_missed(self, tally: Tally) -> Int { @missed * tally.missed }
