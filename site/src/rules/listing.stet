@@ -149,9 +149,11 @@ fn hidden_gap(line: Str) -> Fault? {
   cells = line.split('\t').list()
   first = try cells.find_where(cell => not cell.is_blank())
   last = try cells.find_last_where(cell => not cell.is_blank())
+
+  // A note after the blank can get the line split at its commas. In a quoted name, tabs are text.
+  may_have_note = separator_of(line.trim()) != some('\t') and not line.trim().starts_with(`"`)
   for at in first..min(first + 2, cells.size - 1) {
-    // A blank between two cells isn't hidden if the line is going to be split at its tabs.
-    is_hidden = cells[at + 1].is_blank() and (at == last or separator_of(line.trim()) != some('\t'))
+    is_hidden = cells[at + 1].is_blank() and (at == last or may_have_note)
     if is_hidden and score.may_be_number(cells[at].replace(`"`, "")) { return :bad_answer("") }
   }
 

@@ -63,6 +63,11 @@ test "what's written reads back the same" (rows: List<(Text, Score, Bool)>) {
   expect read(write(written)).examples == written
 }
 
+test "a name that has tabs in it reads back, and isn't taken for a row with no answer" {
+  written = [Example { name: each("Ring\t5\t\tbent", "5\t\tbent"), score: 3.0, is_gold: true }]
+  expect read(write(written)).examples == written
+}
+
 test "a name that a spreadsheet would run is made safe, and comes back unchanged" {
   written = [
     Example { name: each("=1+1", "@home", `a "b", c;d`, "-x"), score: -2.5, is_gold: true },
