@@ -1,6 +1,7 @@
 import test_tabs { css, wait }
 
-import ./helpers { enter, gate, heaps, open_still, rates, sluice_x, verdict }
+import ./helpers { enter, heaps, open_still, rates, verdict }
+import ./measures { chart, gate, scene, sluice_x }
 
 with test_tabs
 
@@ -18,9 +19,8 @@ test "the page opens on a good detector and a pan that's mostly pyrite" {
 
 test "a screen reader is told the same figures" {
   tab = open_still()
-  expect tab.name_of(css("#scene"))
-    == "A sluice that washes 140 pebbles into a pan, and 860 downstream"
-  expect tab.name_of(css("#curve")) == "A curve of every cutoff, with the cheapest marked at 55"
+  expect tab.name_of(scene) == "A sluice that washes 140 pebbles into a pan, and 860 downstream"
+  expect tab.name_of(chart) == "A curve of every cutoff, with the cheapest marked at 55"
   values = ["min", "now", "max", "text"].map(it => tab.attribute(gate, "aria-value{it}") else "")
   expect values == ["0", "50", "100", "50, with 140 in the pan"]
 }
@@ -53,8 +53,8 @@ test "the gate follows a drag, even past the end of the sluice, and stays where 
   expect tab.value("Cutoff") == "64"
 
   wait(100ms)
-  expect tab.color_at(css("#scene"), sluice_x(tab, 0.64), 60.0).b > 220
-  expect tab.color_at(css("#scene"), sluice_x(tab, 0.5), 60.0).b < 80
+  expect tab.color_at(scene, sluice_x(tab, 0.64), 60.0).b > 220
+  expect tab.color_at(scene, sluice_x(tab, 0.5), 60.0).b < 80
 }
 
 test "Escape puts a dragged gate back" {

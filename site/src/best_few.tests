@@ -2,9 +2,9 @@
 import test_tabs { BrowserTab, css }
 
 import ./helpers {
-  add_example, best, best_note, bill, enter, gate, heaps, open_sample, open_still, paste_list,
-  share, sluice_x,
+  add_example, best, best_note, bill, enter, heaps, open_sample, open_still, paste_list, share,
 }
+import ./measures { gate, sluice_x }
 
 with test_tabs
 

@@ -2,17 +2,16 @@
 import test_tabs { BrowserTab, css, wait }
 
 import ./helpers { NoLettering, enter, open_still, paste_list }
+import ./measures { chart, plot_of }
 import ./paint/lettering { Lettering }
 
 // With no letters, the only dark pixels are the rims of the dots.
 with test_tabs, Lettering = NoLettering {}
 
-const chart = css("#curve")
-
 // A tie's dot is green, and the gate's is white. Both fractions start at the plot's bottom left.
 fn dot_at(tab: BrowserTab, across: F64, up: F64) -> Str {
-  box = tab.bounding_box(chart)
-  (x, y) = (52.0 + (box.width - 66.0) * across, box.height - 36.0 - (box.height - 46.0) * up)
+  plot = plot_of(tab)
+  (x, y) = (plot.x(across), plot.y(up))
 
   // The label is green too, but has no rim.
   below = List.filled_by(6, i => tab.color_at(chart, x, y + 3.0 + F64(i)))
@@ -51,8 +50,8 @@ test "the cost curve's upright line stands at the gate, even where its cost is o
   tab.click("Close-up")
   enter(tab, "Cutoff", "20")
   wait(100ms)
-  width = tab.bounding_box(chart).width - 66.0
-  lit = [0.2, 0.55].map(across => tab.color_at(chart, 52.0 + width * across, 14.0).b > 230)
+  plot = plot_of(tab)
+  lit = [0.2, 0.55].map(across => tab.color_at(chart, plot.x(across), 14.0).b > 230)
   expect lit == [true, false]
 }
 
@@ -118,9 +117,9 @@ test "ties are green on both curves, however close together they are" {
   expect [540.0, 700.0, 780.0].all(cutoff => dot_at(tab, (cutoff - 450.0) / 450.0, 0.0) == "green")
   tab.click("ROC curve")
   wait(100ms)
+  plot = plot_of(tab)
   for up in [0.9, 0.5, 0.3] {
-    box = tab.bounding_box(chart)
-    color = tab.color_at(chart, 52.0, box.height - 36.0 - (box.height - 46.0) * up)
+    color = tab.color_at(chart, plot.x(0.0), plot.y(up))
     expect (color.r, color.g, color.b) == (127, 227, 189)
   }
 }

@@ -1,6 +1,7 @@
 import test_tabs { css, wait }
 
 import ./helpers { enter, heaps, open_still }
+import ./measures { chart, plot_of }
 
 with test_tabs
 
@@ -55,36 +56,33 @@ test "the bill isn't shown while the heaps are mixed" {
   expect tab.is_visible("Separate the heaps to see what the mistakes cost.")
 }
 
-const chart = css("#curve")
-
 test "the curve marks the cheapest cutoff at its cost, and follows the prices" {
   tab = open_still()
-  box = tab.bounding_box(chart)
-  (across, bottom, up) = (box.width - 66.0, box.height - 36.0, box.height - 46.0)
+  plot = plot_of(tab)
 
   // With free misses, the highest of the free cutoffs is the top score, which is 90.
   enter(tab, "Cost of a missed nugget", "0")
   expect tab.texts(css(".advice b")) == ["Joint cheapest: cutoff 90, for $0"]
   wait(100ms)
-  mark = tab.color_at(chart, 52.0 + across * 0.9, bottom + 3.0)
+  mark = tab.color_at(chart, plot.x(0.9), plot.y(0.0) + 3.0)
   expect (mark.r, mark.g, mark.b) == (127, 227, 189)
 
   // At $20 each, missing all 50 nuggets costs $1,000, which fills the chart with gold to its top.
   enter(tab, "Cost of a missed nugget", "20")
   wait(100ms)
-  gold = tab.color_at(chart, 52.0 + across * 0.95, bottom - up * 0.9)
+  gold = tab.color_at(chart, plot.x(0.95), plot.y(0.9))
   expect gold.r > 240 and gold.b < 90
-  pyrite = tab.color_at(chart, 52.0 + across * 0.05, bottom - up * 0.9)
+  pyrite = tab.color_at(chart, plot.x(0.05), plot.y(0.9))
   expect pyrite.a > 100 and (pyrite.r - pyrite.b).abs() < 30
-  expect tab.color_at(chart, 52.0 + across * 0.6, bottom - up * 0.9).a == 0
+  expect tab.color_at(chart, plot.x(0.6), plot.y(0.9)).a == 0
 }
 
 test "the close-up magnifies the valley" {
   tab = open_still()
-  box = tab.bounding_box(chart)
+  plot = plot_of(tab)
 
   // Missing all the gold costs $250, which is a quarter of the whole chart and above the close-up.
-  (x, y) = (52.0 + (box.width - 66.0) * 0.95, 10.0 + (box.height - 46.0) * 0.1)
+  (x, y) = (plot.x(0.95), plot.y(0.9))
   wait(100ms)
   expect tab.color_at(chart, x, y).a == 0
   tab.click("Close-up")
@@ -96,7 +94,7 @@ test "the gate can be dragged along the cost curve, but not along the ROC curve"
   tab = open_still()
   slider = css(".chart .gate-slider")
   tab.click("Close-up")
-  tab.point_at(slider, 52.0 + (tab.bounding_box(chart).width - 66.0) * 0.7, 50.0)
+  tab.point_at(slider, plot_of(tab).x(0.7), 50.0)
   tab.pointer_down()
   tab.pointer_up()
   expect tab.value("Cutoff") == "70"

@@ -3,8 +3,9 @@ import random
 import test_tabs { BrowserTab, css }
 
 import ./helpers {
-  gate, open_still, open_with_ring_and_nail, refusal, ring_and_nail, share, share_sample,
+  open_still, open_with_ring_and_nail, refusal, ring_and_nail, share, share_sample,
 }
+import ./measures { gate }
 
 with test_tabs
 

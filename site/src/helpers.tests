@@ -4,8 +4,6 @@ import test_tabs { BrowserTab, css, open_blank_tab }
 
 import ./paint/lettering { Lettering }
 
-pub const gate = css(".scene .gate-slider")
-
 // With reduced motion, the scene shows each change at once, and draws nothing in between.
 pub fn open_still(address: Str = "/", browser: Str = "tab") -> BrowserTab {
   tab = open_blank_tab(browser: browser)
@@ -32,11 +30,6 @@ pub fn enter(tab: BrowserTab, field: Str, text: Str) {
 pub const best = "Keep the best"
 
 pub fn best_note(tab: BrowserTab) -> Text { tab.texts(css(".best-note p")).join(" ") }
-
-// Where a fraction of the scale is along the sluice.
-pub fn sluice_x(tab: BrowserTab, fraction: F64) -> F64 {
-  tab.bounding_box(gate).width * (0.06 + 0.88 * fraction)
-}
 
 pub fn add_example(tab: BrowserTab, score: Str, answer: Str, name: Str = "") {
   tab.type("Score", score)

@@ -3,10 +3,9 @@
 import test_tabs { BrowserTab, TestColor, becomes_true, css, open_tab, wait }
 
 import ./helpers { best, enter, open_still, paste_list }
+import ./measures { gate, scene, stage_of }
 
 with test_tabs
-
-const canvas = css("#scene")
 
 // Half of the 24 pebbles are gold in each, but the pan has 11 nuggets in one, and 1 in the other.
 fn list(is_rich: Bool) -> Text {
@@ -26,15 +25,13 @@ fn show(tab: BrowserTab, is_rich: Bool) {
 
 // A grid over the middle of each pool, and a line along the floor of the sluice.
 fn picture(tab: BrowserTab) -> List<TestColor> {
-  box = tab.bounding_box(canvas)
-  floor = (box.height * 0.38).round()
-  middle = floor + 24.0 + (box.height - floor - 24.0) * 0.51
-  var colors =
-    List.filled_by(100, i => tab.color_at(canvas, box.width * F64(i) / 100.0, floor - 11.0))
-  for center in [box.width * 0.25, box.width * 0.75] {
+  stage = stage_of(tab)
+  (lowest, middle) = (stage.lowest_pebbles_y(), stage.pool_y())
+  var colors = List.filled_by(100, i => tab.color_at(scene, stage.width * F64(i) / 100.0, lowest))
+  for center in [stage.pool_x(false), stage.pool_x(true)] {
     for row in -7..=6 {
       for column in -9..=9 {
-        colors.push(tab.color_at(canvas, center + F64(column) * 10.0, middle + F64(row) * 10.0))
+        colors.push(tab.color_at(scene, center + F64(column) * 10.0, middle + F64(row) * 10.0))
       }
     }
   }
@@ -60,9 +57,9 @@ test "mixed heaps look the same whichever pebbles are gold, and separated ones d
 
 // What the page says, what it marks as a mistake, and what it tells a screen reader.
 fn words(tab: BrowserTab) -> Text {
-  spoken = tab.attribute(css(".scene .gate-slider"), "aria-valuetext") else panic("it has a value")
+  spoken = tab.attribute(gate, "aria-valuetext") else panic("it has a value")
   marked = tab.count(css(".mistake"))
-  "{tab.screen()} {marked} {tab.name_of(canvas)} {spoken}"
+  "{tab.screen()} {marked} {tab.name_of(scene)} {spoken}"
 }
 
 test "the page reads the same whichever pebbles are gold, until the heaps are separated" {
@@ -106,11 +103,10 @@ test "a lone piece of pyrite glitters while it's hidden, and is dull once it's t
   wait(3s)
 
   // The pebble is in the middle of the pan, or to its left, and catches the light at its top left.
-  box = tab.bounding_box(canvas)
-  top = (box.height * 0.38).round() + 24.0
-  y = top + (box.height - top) * 0.51 - 6.0
+  stage = stage_of(tab)
+  y = stage.pool_y() - 6.0
   has_glittered = becomes_true(4s, () => {
-    row = List.filled_by(10, i => tab.color_at(canvas, box.width * 0.75 - F64(i) * 4.0, y))
+    row = List.filled_by(10, i => tab.color_at(scene, stage.pool_x(true) - F64(i) * 4.0, y))
     row.has(TestColor { r: 255, g: 251, b: 230, a: 255 })
   })
 

@@ -1,8 +1,9 @@
 import test_tabs { BrowserTab, css, role, wait }
 
 import ./helpers {
-  add_example, enter, gate, heaps, open_examples, open_still, paste_list, rates, verdict,
+  add_example, enter, heaps, open_examples, open_still, paste_list, rates, verdict,
 }
+import ./measures { gate }
 
 with test_tabs
 

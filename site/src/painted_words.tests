@@ -1,7 +1,8 @@
 // These read back the words and numbers that are painted on the canvases.
-import test_tabs { BrowserTab, css, open_tab, wait }
+import test_tabs { css, open_tab, wait }
 
-import ./helpers { NoLettering, enter, gate, heaps, open_still, paste_list, sluice_x }
+import ./helpers { NoLettering, enter, heaps, open_still, paste_list }
+import ./measures { gate, gate_gap, plot_of, sluice_x }
 import ./paint/lettering { Lettering }
 
 with test_tabs, Lettering = NoLettering {}
@@ -65,24 +66,23 @@ test "the sluice's scale is numbered where the pebbles stand" {
   numbers = painted(() => enter(tab, "Cutoff", "0.3")).filter(it => it.text.to_float() is not none)
   expect numbers.map(it => it.text).join(" ") == "0 0.1 0.2 0.3 0.4 0.5 0.6 0.7 0.8 0.9 1"
 
-  // The gate parts the scale by 13 pixels each way, as it does the pebbles.
   for i, number in numbers {
-    expect number.x.is_near(sluice_x(tab, F64(i) / 10.0) + if i > 3 { 13.0 } else { -13.0 }, 1.0)
+    shift = if i > 3 { gate_gap } else { -gate_gap }
+    expect number.x.is_near(sluice_x(tab, F64(i) / 10.0) + shift, 1.0)
   }
 }
 
 test "the cost curve's axes are numbered, and the cheapest is named over its cutoff" {
   tab = open_still()
-  box = tab.bounding_box(css("#curve"))
-  (across, bottom, up) = (box.width - 66.0, box.height - 36.0, box.height - 46.0)
+  plot = plot_of(tab)
   enter(tab, "Cost of a missed nugget", "4")
   words = painted(() => enter(tab, "Cost of a missed nugget", "5"))
   expect words.map(it => it.text).filter(text => not text.is_empty()).join(" ")
     == "$0 $200 $400 $600 $800 $1,000 0 20 40 60 80 100 Cutoff Cheapest"
-  expect find(words, "$200").y.is_near(bottom - up * 0.2, 1.0)
-  expect find(words, "80").x.is_near(52.0 + across * 0.8, 1.0)
+  expect find(words, "$200").y.is_near(plot.y(0.2), 1.0)
+  expect find(words, "80").x.is_near(plot.x(0.8), 1.0)
   expect tab.texts(css(".advice b")) == ["Cheapest: cutoff 55, for $89"]
-  expect find(words, "Cheapest").x.is_near(52.0 + across * 0.55, 1.0)
+  expect find(words, "Cheapest").x.is_near(plot.x(0.55), 1.0)
 }
 
 test "the ROC curve has the gold up its side, and the pyrite along its foot" {

@@ -1,7 +1,8 @@
 // These read the scene's pixels, to check that it shows what the figures say.
-import test_tabs { BrowserTab, TestColor, css, open_tab, wait }
+import test_tabs { BrowserTab, TestColor, open_tab, wait }
 
-import ./helpers { enter, open_still, paste_list, sluice_x }
+import ./helpers { enter, open_still, paste_list }
+import ./measures { gate_gap, scene, sluice_x, stage_of }
 import ./rules/axis { Axis }
 import ./rules/samples { handful }
 import ./scene/layout { Layout }
@@ -9,8 +10,6 @@ import ./scene/lineup { Lineup }
 import ./scene/plan { Plan }
 
 with test_tabs
-
-const canvas = css("#scene")
 
 fn mineral(color: TestColor) -> Str {
   if color.r > 215 and color.g > 140 and color.b < 110 { return "gold" }
@@ -20,12 +19,10 @@ fn mineral(color: TestColor) -> Str {
 
 // The heaps that a line through the middle of the creek or the pan crosses, from left to right.
 fn crossed(tab: BrowserTab, is_pan: Bool) -> List<Text> {
-  box = tab.bounding_box(canvas)
-  top = (box.height * 0.38).round() + 24.0
-  middle = box.width * if is_pan { 0.75 } else { 0.25 }
+  stage = stage_of(tab)
   var found = List<Text>()
   for step in -9..=9 {
-    seen = mineral(tab.color_at(canvas, middle + F64(step) * 12.0, top + (box.height - top) * 0.51))
+    seen = mineral(tab.color_at(scene, stage.pool_x(is_pan) + F64(step) * 12.0, stage.pool_y()))
     if not seen.is_empty() and not found.has(seen) { found.push(seen) }
   }
 
@@ -56,13 +53,13 @@ test "every pebble of the plan is painted in its spot, also after the window cha
   for width in [1280, 700] {
     tab.resize(width, 800)
     wait(100ms)
-    box = tab.bounding_box(canvas)
+    box = tab.bounding_box(scene)
     (layout, axis) = (Layout { width: box.width, height: box.height }, Axis.around(10.0, 90.0))
     plan = Plan(Lineup(handful, axis, layout), axis, 50.0, layout, true)
 
     // A pebble's glint is at its top left, so this looks a little below its middle.
     seen = plan.piles.map(pile => {
-      pile.spots.map(it => mineral(tab.color_at(canvas, it.at.x + 2.0, it.at.y + 3.0))).join(" ")
+      pile.spots.map(it => mineral(tab.color_at(scene, it.at.x + 2.0, it.at.y + 3.0))).join(" ")
     })
 
     expect seen == ["pyrite pyrite pyrite pyrite", "gold", "pyrite pyrite", "gold gold gold"]
@@ -71,12 +68,9 @@ test "every pebble of the plan is painted in its spot, also after the window cha
 
 // Whether there's a label in the color of mistakes, above the middle of the pan.
 fn is_pan_flagged(tab: BrowserTab) -> Bool {
-  box = tab.bounding_box(canvas)
-  top = (box.height * 0.38).round() + 24.0
-  colors = List.filled_by(
-    12,
-    i => tab.color_at(canvas, box.width * 0.75, (top + box.height) / 2.0 - 30.0 - F64(i) * 4.0),
-  )
+  stage = stage_of(tab)
+  lowest = (stage.sluice_bottom() + stage.height) / 2.0 - 30.0
+  colors = List.filled_by(12, i => tab.color_at(scene, stage.pool_x(true), lowest - F64(i) * 4.0))
   colors.any(color => (color.r, color.g, color.b) == (255, 143, 120))
 }
 
@@ -99,15 +93,13 @@ test "the sluice shows a pebble at its score, and hides what it is while the hea
   tab.click("Your examples")
   paste_list(tab, "95 gold\n5 pyrite")
   wait(100ms)
-
-  // The gate parts the pebbles by 13 pixels each way.
-  y = (tab.bounding_box(canvas).height * 0.38).round() - 11.0
-  (low, high) = (sluice_x(tab, 0.05) - 13.0, sluice_x(tab, 0.95) + 13.0)
-  expect mineral(tab.color_at(canvas, low, y)) == "pyrite"
-  expect mineral(tab.color_at(canvas, high, y)) == "gold"
+  y = stage_of(tab).lowest_pebbles_y()
+  (low, high) = (sluice_x(tab, 0.05) - gate_gap, sluice_x(tab, 0.95) + gate_gap)
+  expect mineral(tab.color_at(scene, low, y)) == "pyrite"
+  expect mineral(tab.color_at(scene, high, y)) == "gold"
   tab.click("Mix and hide")
   wait(100ms)
-  (first, second) = (tab.color_at(canvas, low, y), tab.color_at(canvas, high, y))
+  (first, second) = (tab.color_at(scene, low, y), tab.color_at(scene, high, y))
   expect first.r > 180 and (first.r - second.r).abs() < 12 and (first.b - second.b).abs() < 12
 }
 
@@ -127,6 +119,6 @@ test "with motion, the pebbles end up in the same places" {
 test "the gate's handle has dark letters on it" {
   tab = open_still()
   wait(100ms)
-  row = List.filled_by(50, i => tab.color_at(canvas, sluice_x(tab, 0.5) - 25.0 + F64(i), 20.0))
+  row = List.filled_by(50, i => tab.color_at(scene, sluice_x(tab, 0.5) - 25.0 + F64(i), 20.0))
   expect row.any(color => color.g < 100) and row.any(color => color.g > 230)
 }

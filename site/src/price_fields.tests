@@ -1,7 +1,8 @@
 // A price has a field and a slider, and the one that was used last decides it.
 import test_tabs { BrowserTab, css, open_blank_tab, role }
 
-import ./helpers { bill, cheapest, enter, gate, heaps, open_still, share_thin_gold, sluice_x }
+import ./helpers { bill, cheapest, enter, heaps, open_still, share_thin_gold }
+import ./measures { gate, sluice_x }
 
 with test_tabs
 

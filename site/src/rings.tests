@@ -1,8 +1,9 @@
 // These read the scene's pixels, to check that each ring surrounds its own heap of mistakes.
 import math { tau }
-import test_tabs { BrowserTab, css, open_tab, wait }
+import test_tabs { BrowserTab, open_tab, wait }
 
 import ./helpers { enter, open_still }
+import ./measures { scene }
 import ./rules/creek { Creek, scale }
 import ./rules/score { Cutoff }
 import ./scene/layout { Layout }
@@ -13,11 +14,9 @@ import ./scene/shapes { Oval, Point }
 
 with test_tabs
 
-const canvas = css("#scene")
-
 // A ring is thin, so its salmon is blended with what's behind it. Gold has far less blue.
 fn is_inked(tab: BrowserTab, at: Point) -> Bool {
-  color = tab.color_at(canvas, at.x, at.y)
+  color = tab.color_at(scene, at.x, at.y)
   color.r > 150 and color.r - color.g > 40 and color.g - color.b < 35
 }
 
@@ -46,7 +45,7 @@ fn heaps_in(oval: Oval, piles: [Pile]) -> Text {
 
 // What each ring surrounds, from left to right, when the opening page's pebbles are at rest.
 fn rings(tab: BrowserTab, cutoff: Cutoff) -> List<Text> {
-  box = tab.bounding_box(canvas)
+  box = tab.bounding_box(scene)
   layout = Layout { width: box.width, height: box.height }
   lineup = Lineup(Creek { nuggets: 50, skill: 90 }.scoop(), scale, layout)
   piles = Plan(lineup, scale, cutoff, layout, true).piles

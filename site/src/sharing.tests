@@ -1,7 +1,7 @@
 // Making a link.
 import json
 import random
-import test_tabs { BrowserTab, css, role }
+import test_tabs { css, role }
 
 import ./helpers { add_example, enter, open_examples, open_still, paste_list, share }
 import ./rules/creek { Creek }

@@ -1,6 +1,6 @@
 // What's typed in the list's editor isn't lost without the teacher's say.
 import random
-import test_tabs { BrowserTab, css, role, wait }
+import test_tabs { BrowserTab, css, wait }
 
 import ./helpers { heaps, open_sample }
 

@@ -1,5 +1,5 @@
 // Pebbles that several tests share.
-import ./score { Score }
+import ./score { Cutoff, Score }
 import ./wash { Pebble }
 
 pub fn gold(score: Score) -> Pebble { Pebble { score, is_gold: true } }
@@ -10,3 +10,8 @@ pub const handful: List<Pebble> = [
   gold(90.0), pyrite(10.0), pyrite(60.0), gold(35.0), pyrite(20.0),
   gold(60.0), pyrite(70.0), pyrite(50.0), gold(80.0), pyrite(40.0),
 ]
+
+// A score for generated tests, in tens. With so few of them, many are equal.
+pub type Level = Int where 1 <= it <= 9
+
+pub fn at_level(level: Int) -> Cutoff { Cutoff.units(level * 10_000_000) }

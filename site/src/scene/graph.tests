@@ -1,5 +1,5 @@
 import ../rules/creek { scale }
-import ../rules/samples { gold, handful }
+import ../rules/samples { Level, at_level, gold, handful }
 import ../rules/wash { Pebble }
 
 // The plot is 100 pixels each way.
@@ -59,8 +59,7 @@ test "the ROC curve runs from everything in the pan to nothing" {
   expect roc_graph(Curve([gold(5.0)], scale), prices, 50.0, frame) is none
 }
 
-// With so few scores and such low prices, many cutoffs tie.
-type Level = Int where 1 <= it <= 9
+// With such low prices, and so few levels, many cutoffs tie.
 type Dollars = Int where 0 <= it <= 3
 
 test "both curves mark the gate and every cheapest cutoff, as a plain count finds them" (
@@ -83,8 +82,6 @@ test "both curves mark the gate and every cheapest cutoff, as a plain count find
   expect by_rates.tied + [by_rates.cheapest] == cheap.map(level => rates_at(rows, level))
   expect by_rates.gate == rates_at(rows, gate)
 }
-
-fn at_level(level: Int) -> Cutoff { Cutoff.units(level * 10_000_000) }
 
 fn bill(rows: [(Level, Bool)], gate: Int, costs: Prices) -> Int {
   rows.count(((level, is_gold)) => is_gold and level <= gate) * costs.missed

@@ -1,5 +1,5 @@
 import ../rules/creek { scale }
-import ../rules/samples { handful }
+import ../rules/samples { Level, at_level, handful }
 import ../rules/score { Cutoff }
 import ../rules/wash { Pebble }
 import ./layout { Layout }
@@ -8,13 +8,8 @@ import ./plan { Plan }
 
 const desk = Layout { width: 860.0, height: 430.0 }
 
-// With so few scores, many are equal.
-type Level = Int where 1 <= it <= 9
-
 // A pebble's score, and whether it's gold in each of two worlds.
 data Twin { level: Level, is_gold_here: Bool, is_gold_there: Bool }
-
-fn at_level(level: Int) -> Cutoff { Cutoff.units(level * 10_000_000) }
 
 fn plan_for(pebbles: [Pebble], cutoff: Cutoff, is_separated: Bool) -> Plan {
   Plan(Lineup(pebbles, scale, desk), scale, cutoff, desk, is_separated)
