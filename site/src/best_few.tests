@@ -2,7 +2,8 @@
 import test_tabs { BrowserTab, css }
 
 import ./helpers {
-  add_example, best, best_note, bill, enter, heaps, open_sample, open_still, paste_list, share,
+  add_example, best, best_note, bill, enter, heaps, open_list, open_sample, open_still,
+  open_your_examples, share,
 }
 import ./measures { gate, sluice_x }
 
@@ -60,9 +61,7 @@ test "with nothing to wash, the field is disabled" {
 }
 
 test "the gate doesn't chase the number when the pebbles change, and the field follows the pan" {
-  tab = open_still()
-  tab.click("Your examples")
-  paste_list(tab, "Ring, 90, gold\nCap, 70, pyrite\nChain, 40, gold\nNail, 5, pyrite")
+  tab = open_list("Ring, 90, gold\nCap, 70, pyrite\nChain, 40, gold\nNail, 5, pyrite")
   expect keep(tab, "2") == "40: 1 1 1 1" and tab.value(best) == "2"
   add_example(tab, "95", "Gold", name: "Coin")
   expect tab.value("Cutoff") == "40" and heaps(tab) == "1 1 1 2" and tab.value(best) == "3"
@@ -90,8 +89,7 @@ test "a note goes when the gate or the pebbles change, even from another tab" {
     0 => tab.click("Lower the cutoff")
     1 => tab.click("Generated pebbles")
     else => {
-      other = open_still()
-      other.click("Your examples")
+      other = open_your_examples()
       add_example(other, "90", "Pyrite")
     }
   }
@@ -160,9 +158,7 @@ test "keeping the best of my examples saves nothing, and leaves the other gates 
 
 test "the best of the longest list are kept, though its scores are a millionth apart" {
   set_time_limit(120s)
-  tab = open_still()
-  tab.click("Your examples")
   lines = List.filled_by(2000, i => "0.{(i + 1).zero_pad(6)}, {Int(i % 4 == 3)}")
-  paste_list(tab, lines.join("\n"))
+  tab = open_list(lines.join("\n"))
   expect keep(tab, "100") == "0.0019: 1,425 475 75 25"
 }

@@ -1,7 +1,7 @@
 // These read the chart's pixels, to check that each mark stands where it should.
-import test_tabs { BrowserTab, css, wait }
+import test_tabs { BrowserTab, wait }
 
-import ./helpers { NoLettering, enter, open_still, paste_list }
+import ./helpers { NoLettering, cheapest, enter, open_list, open_still }
 import ./measures { chart, plot_of }
 import ./paint/lettering { Lettering }
 
@@ -27,9 +27,7 @@ fn dot_at(tab: BrowserTab, across: F64, up: F64) -> Str {
 // The scale runs from 0 to 90. With the gate at 0, 10, 20, 35, 40, 50, 60, 70, 80 and 90, the bill
 // is $6, $5, $4, $6, $5, $4, $5, $4, $6 and $8.
 fn open_three_way_tie() -> BrowserTab {
-  tab = open_still()
-  tab.click("Your examples")
-  paste_list(tab, "35 y\n60 y\n80 y\n90 y\n10 n\n20 n\n40 n\n50 n\n60 n\n70 n")
+  tab = open_list("35 y\n60 y\n80 y\n90 y\n10 n\n20 n\n40 n\n50 n\n60 n\n70 n")
   enter(tab, "Cost of a missed nugget", "2")
   tab
 }
@@ -39,7 +37,7 @@ test "the cost curve has a dot on every cutoff that ties for cheapest, and on no
   tab.click(each("Total cost", "Close-up"))
   enter(tab, "Cutoff", "85")
   wait(100ms)
-  expect tab.texts(css(".advice b")) == ["Joint cheapest: cutoff 70, for $4"]
+  expect cheapest(tab) == "Joint cheapest: cutoff 70, for $4"
   bills = [(0, 6), (10, 5), (20, 4), (35, 6), (40, 5), (50, 4), (60, 5), (70, 4), (85, 6), (90, 8)]
   dots = bills.map(((cutoff, cost)) => dot_at(tab, F64(cutoff) / 90.0, F64(cost) / 8.0))
   expect dots.join(" ") == "- - green - - green - green white -"
@@ -76,25 +74,20 @@ test "the ROC curve marks every tie, and its white dot follows the gate" {
 }
 
 test "a tie can be seen even where the label stands" {
-  tab = open_still()
-  tab.click("Your examples")
-  paste_list(tab, "90 y\n80 y\n60 y\n60 n\n10 y\n" + "20 n\n".repeat(7))
+  tab = open_list("90 y\n80 y\n60 y\n60 n\n10 y\n" + "20 n\n".repeat(7))
   enter(tab, "Cost of a missed nugget", "1")
   tab.click("ROC curve")
   enter(tab, "Cutoff", "90")
   wait(100ms)
 
   // The tie at 20 has one of eight pieces of pyrite in the pan, and three of four nuggets.
-  expect tab.texts(css(".advice b")) == ["Joint cheapest: cutoff 60, for $2"]
+  expect cheapest(tab) == "Joint cheapest: cutoff 60, for $2"
   expect dot_at(tab, 0.125, 0.75) == "green"
 }
 
 test "a long run of ties shows green" {
-  tab = open_still()
-  tab.click("Your examples")
-
   // When a miss is free, each cutoff from the pyrite up to the last nugget costs nothing.
-  paste_list(tab, "500 n\n" + List.filled_by(500, i => "{501 + i} y").join("\n"))
+  tab = open_list("500 n\n" + List.filled_by(500, i => "{501 + i} y").join("\n"))
   enter(tab, "Cost of a missed nugget", "0")
   wait(100ms)
   expect dot_at(tab, 0.3, 0.0) == "green"
@@ -102,13 +95,9 @@ test "a long run of ties shows green" {
 
 test "ties are green on both curves, however close together they are" {
   set_time_limit(120s)
-  tab = open_still()
-  tab.click("Your examples")
   count = each(20, 50, 100, 400)
-  paste_list(
-    tab,
-    "500 n\n" + List.filled_by(count, i => "{500 + (i + 1) * 400 / count} y").join("\n"),
-  )
+  nuggets = List.filled_by(count, i => "{500 + (i + 1) * 400 / count} y")
+  tab = open_list("500 n\n" + nuggets.join("\n"))
   enter(tab, "Cost of a missed nugget", "0")
   tab.click("Go there")
   wait(100ms)

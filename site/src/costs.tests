@@ -1,16 +1,16 @@
 import test_tabs { css, wait }
 
-import ./helpers { enter, heaps, open_still }
+import ./helpers { bill, cheapest, enter, heap_counts, itemized_bill, open_still }
 import ./measures { chart, plot_of }
 
 with test_tabs
 
 test "the bill prices each kind of mistake" {
   tab = open_still()
-  expect tab.texts(css(".bill")) == ["5 missed × $5 + 95 false × $1 = $120"]
+  expect itemized_bill(tab) == "5 missed × $5 + 95 false × $1 = $120"
   enter(tab, "Cost of a missed nugget", "1000")
   tab.type("Slider for the cost of a false find", "6")
-  expect tab.texts(css(".bill")) == ["5 missed × $1,000 + 95 false × $7 = $5,665"]
+  expect itemized_bill(tab) == "5 missed × $1,000 + 95 false × $7 = $5,665"
   expect tab.value("Cost of a false find") == "7"
 }
 
@@ -18,7 +18,7 @@ test "a price that can't be used changes nothing" {
   tab = open_still()
   for typed in ["-1", "1001", "2.5", "lots", ""] {
     enter(tab, "Cost of a missed nugget", typed)
-    expect tab.texts(css(".bill b")) == ["$120"]
+    expect bill(tab) == "$120"
   }
 }
 
@@ -28,17 +28,17 @@ test "no cutoff on the scale has a lower bill than the one that's recommended" {
   var lowest = (Int.max_value(), 0)
   for cutoff in 0..=100 {
     enter(tab, "Cutoff", "{cutoff}")
-    counts = heaps(tab).split(' ').list().filter_map(count => count.to_int())
+    counts = heap_counts(tab)
     expect counts.sum() == 1000
     cost = counts[1] * 5 + counts[2]
     if cost <= lowest.0 { lowest = (cost, cutoff) }
   }
 
   (cost, cutoff) = lowest
-  expect tab.texts(css(".advice b")) == ["Cheapest: cutoff {cutoff}, for ${cost}"]
+  expect cheapest(tab) == "Cheapest: cutoff {cutoff}, for ${cost}"
   expect tab.texts(css(".advice small")) == ["That’s ${250 - cost} less than here."]
   tab.click("Go there")
-  expect tab.value("Cutoff") == "{cutoff}" and tab.texts(css(".bill b")) == ["${cost}"]
+  expect tab.value("Cutoff") == "{cutoff}" and bill(tab) == "${cost}"
   expect tab.is_visible("The gate is there now.") and tab.is_disabled("Go there")
 }
 
@@ -62,7 +62,7 @@ test "the curve marks the cheapest cutoff at its cost, and follows the prices" {
 
   // With free misses, the highest of the free cutoffs is the top score, which is 90.
   enter(tab, "Cost of a missed nugget", "0")
-  expect tab.texts(css(".advice b")) == ["Joint cheapest: cutoff 90, for $0"]
+  expect cheapest(tab) == "Joint cheapest: cutoff 90, for $0"
   wait(100ms)
   mark = tab.color_at(chart, plot.x(0.9), plot.y(0.0) + 3.0)
   expect (mark.r, mark.g, mark.b) == (127, 227, 189)

@@ -1,7 +1,9 @@
 // The page and its links on a laptop and on a phone.
 import test_tabs { css, role }
 
-import ./helpers { add_example, best, enter, open_sample, open_still, refusal, share }
+import ./helpers {
+  add_example, best, enter, open_sample, open_still, open_your_examples, refusal, share,
+}
 
 with test_tabs
 
@@ -38,8 +40,7 @@ test "Keep the best fits a phone, with its note just below it" {
 
 test "the longest word of a question, the three tabs, the dialog and the refusal fit a phone" {
   set_time_limit(120s)
-  teacher = open_still()
-  teacher.click("Your examples")
+  teacher = open_your_examples()
   add_example(teacher, "5", "Gold", name: "W".repeat(100))
   address = share(teacher, question: "W".repeat(200))
   (tab, width) = (open_still(address: address), each(320, 390))

@@ -1,7 +1,7 @@
 // What the list's editor makes of a first line that isn't an example.
-import test_tabs { BrowserTab, css, role }
+import test_tabs { role }
 
-import ./helpers { cheapest, heaps, open_sample, paste_list }
+import ./helpers { cheapest, coin, heaps, names, open_sample, paste_list }
 
 with test_tabs
 
@@ -22,8 +22,6 @@ test "a list whose heading has the score in its place is washed at once" {
   paste_list(tab, "id,Test Score (0-1),answer\n17,0.9,gold\n18,0.2,pyrite")
   expect cheapest(tab) == "Cheapest: cutoff 0.2, for $0"
 }
-
-fn names(tab: BrowserTab) -> List<Text> { tab.texts(css(".examples tbody td:first-child")) }
 
 test "a heading with a digit in it is refused, and can then be skipped" {
   tab = open_sample()
@@ -94,9 +92,8 @@ test "the offer to skip a line is only for the text that was refused" {
 test "a double click on the offer doesn't save over examples that this tab hasn't shown" {
   tab = open_sample()
   paste_list(tab, "Student,Test 1,Passed\nAnn,70,yes")
-  theirs = `{"examples":[{"name":"Coin","score":12.000000,"is_gold":true}]}`
-  tab.store(:local, "examples", theirs, is_heard: false)
+  tab.store(:local, "examples", coin, is_heard: false)
   tab.double_click(skip)
-  expect tab.stored(:local, "examples") == theirs
+  expect tab.stored(:local, "examples") == coin
   expect tab.has_text(role(:alert), "Another tab has changed the examples since")
 }

@@ -1,8 +1,10 @@
-// What the page tests share.
+// What the page tests share. Places on the canvases are in measures.tests.
 import browser
-import test_tabs { BrowserTab, css, open_blank_tab }
+import test_tabs { BrowserTab, css, open_blank_tab, open_tab, wait }
 
 import ./paint/lettering { Lettering }
+
+// Opening the page.
 
 // With reduced motion, the scene shows each change at once, and draws nothing in between.
 pub fn open_still(address: Str = "/", browser: Str = "tab") -> BrowserTab {
@@ -12,24 +14,64 @@ pub fn open_still(address: Str = "/", browser: Str = "tab") -> BrowserTab {
   tab
 }
 
-// The four heaps from left to right: pyrite let go, missed nuggets, false finds and gold found.
-pub fn heaps(tab: BrowserTab) -> Text { tab.texts(css(".heap dd")).join(" ") }
+pub fn open_your_examples(browser: Str = "tab") -> BrowserTab {
+  tab = open_still(browser: browser)
+  tab.click("Your examples")
+  tab
+}
 
-// The shares of the gold that's caught, the pyrite that's let go, and the pan that's gold.
-pub fn rates(tab: BrowserTab) -> Text { tab.texts(css(".rates dd")).join(" ") }
+// These have a tie between gold and pyrite at 60.
+pub fn open_examples() -> BrowserTab {
+  tab = open_your_examples()
+  add_example(tab, "90", "Gold", name: "Ring")
+  add_example(tab, "60", "Gold", name: "Chain")
+  add_example(tab, "60", "Pyrite", name: "Cap")
+  add_example(tab, "5", "Pyrite", name: "Nail")
+  tab
+}
 
-pub fn verdict(tab: BrowserTab) -> Text { tab.texts(css(".verdict p")).join(" ") }
+pub fn open_sample(browser: Str = "tab") -> BrowserTab {
+  tab = open_your_examples(browser: browser)
+  tab.click("Load a sample")
+  tab
+}
 
-pub fn cheapest(tab: BrowserTab) -> Text { tab.texts(css(".advice b")).join(" ") }
+pub fn open_list(list: Str, browser: Str = "tab") -> BrowserTab {
+  tab = open_your_examples(browser: browser)
+  paste_list(tab, list)
+  tab
+}
+
+pub fn open_list_in_motion(list: Str) -> BrowserTab {
+  tab = open_tab("/")
+  tab.set_frame_rate(10)
+  tab.click("Your examples")
+  paste_list(tab, list)
+  tab
+}
+
+// These are examples as the browser stores them.
+pub const coin = `{"examples":[{"name":"Coin","score":12.000000,"is_gold":true}]}`
+
+pub const ring_and_nail = `{"examples":[{"name":"Ring","score":90.000000,"is_gold":true},`
+  + `{"name":"Nail","score":5.000000,"is_gold":false}]}`
+
+pub fn open_with_ring_and_nail(address: Str) -> BrowserTab {
+  tab = open_blank_tab()
+  tab.set_reduced_motion(true)
+  tab.store(:local, "examples", ring_and_nail)
+  tab.visit(address)
+  tab
+}
+
+// Using its controls.
+
+pub const best = "Keep the best"
 
 pub fn enter(tab: BrowserTab, field: Str, text: Str) {
   tab.type(field, text)
   tab.press("enter")
 }
-
-pub const best = "Keep the best"
-
-pub fn best_note(tab: BrowserTab) -> Text { tab.texts(css(".best-note p")).join(" ") }
 
 pub fn add_example(tab: BrowserTab, score: Str, answer: Str, name: Str = "") {
   tab.type("Score", score)
@@ -38,30 +80,52 @@ pub fn add_example(tab: BrowserTab, score: Str, answer: Str, name: Str = "") {
   tab.click("Add the example")
 }
 
-// These have a tie between gold and pyrite at 60.
-pub fn open_examples() -> BrowserTab {
-  tab = open_still()
-  tab.click("Your examples")
-  add_example(tab, "90", "Gold", name: "Ring")
-  add_example(tab, "60", "Gold", name: "Chain")
-  add_example(tab, "60", "Pyrite", name: "Cap")
-  add_example(tab, "5", "Pyrite", name: "Nail")
-  tab
-}
-
-pub fn open_sample() -> BrowserTab {
-  tab = open_still()
-  tab.click("Your examples")
-  tab.click("Load a sample")
-  tab
-}
-
 pub fn paste_list(tab: BrowserTab, text: Str) {
   tab.click("Paste or edit a list")
   tab.type("List of examples", "")
   tab.paste("List of examples", text)
   tab.click("Wash these")
 }
+
+pub fn search_table(tab: BrowserTab, words: Str) {
+  tab.type(css(".examples input[type=search]"), words)
+  wait(1s)
+}
+
+// Reading it back.
+
+// The four heaps from left to right: pyrite let go, missed nuggets, false finds and gold found.
+pub fn heaps(tab: BrowserTab) -> Text { tab.texts(css(".heap dd")).join(" ") }
+
+// The same as numbers, if each is under 1,000.
+pub fn heap_counts(tab: BrowserTab) -> List<Int> {
+  tab.texts(css(".heap dd")).filter_map(count => count.to_int())
+}
+
+// The shares of the gold that's caught, the pyrite that's let go, and the pan that's gold.
+pub fn rates(tab: BrowserTab) -> Text { tab.texts(css(".rates dd")).join(" ") }
+
+pub fn verdict(tab: BrowserTab) -> Text { tab.texts(css(".verdict p")).join(" ") }
+pub fn bill(tab: BrowserTab) -> Text { tab.texts(css(".bill b")).join(" ") }
+pub fn itemized_bill(tab: BrowserTab) -> Text { tab.texts(css(".bill")).join(" ") }
+pub fn cheapest(tab: BrowserTab) -> Text { tab.texts(css(".advice b")).join(" ") }
+pub fn best_note(tab: BrowserTab) -> Text { tab.texts(css(".best-note p")).join(" ") }
+pub fn story(tab: BrowserTab) -> Text { tab.texts(css(".story p")).join(" ") }
+pub fn names(tab: BrowserTab) -> List<Text> { tab.texts(css(".examples tbody td:first-child")) }
+
+// The source of the pebbles, and the curve if that's showing.
+pub fn chosen_tabs(tab: BrowserTab) -> Text {
+  tab.texts(css("[role=tab][aria-selected=true]")).join(", ")
+}
+
+// It paints nothing, and leaves the calls to be read.
+pub data NoLettering {}
+
+pub NoLettering is Lettering {
+  fn write(self, _pen: CanvasRenderingContext2D, _text: Str, _x: F64, _y: F64) {}
+}
+
+// Making links.
 
 // Makes a link, and gives it without its origin, as a tab takes it.
 pub fn share(tab: BrowserTab, question: Str? = none) -> Text {
@@ -86,42 +150,11 @@ pub fn share_thin_gold() -> Text {
 
 // It opens with each pyrite 5 times, and heaps of 70, 2, 10 and 4.
 pub fn share_sample(is_mixed: Bool = false) -> Text {
-  tab = open_still(browser: "teacher")
-  tab.click("Your examples")
-  tab.click("Load a sample")
+  tab = open_sample(browser: "teacher")
   tab.type("Make gold rarer", "4")
   enter(tab, "Cutoff", "60")
   if is_mixed { tab.click("Mix and hide") }
   share(tab)
 }
 
-pub const ring_and_nail = `{"examples":[{"name":"Ring","score":90.000000,"is_gold":true},`
-  + `{"name":"Nail","score":5.000000,"is_gold":false}]}`
-
-pub fn open_with_ring_and_nail(address: Str) -> BrowserTab {
-  tab = open_blank_tab()
-  tab.set_reduced_motion(true)
-  tab.store(:local, "examples", ring_and_nail)
-  tab.visit(address)
-  tab
-}
-
 pub const refusal = "This link couldn’t be opened. It may have been cut short, so ask for it again."
-
-pub fn bill(tab: BrowserTab) -> Text { tab.texts(css(".bill b")).join(" ") }
-
-pub fn story(tab: BrowserTab) -> Text { tab.texts(css(".story p")).join(" ") }
-
-// The source of the pebbles, and the curve if that's showing.
-pub fn chosen_tabs(tab: BrowserTab) -> Text {
-  tab.texts(css("[role=tab][aria-selected=true]")).join(", ")
-}
-
-pub fn names(tab: BrowserTab) -> List<Text> { tab.texts(css(".examples tbody td:first-child")) }
-
-// It paints nothing, and leaves the calls to be read.
-pub data NoLettering {}
-
-pub NoLettering is Lettering {
-  fn write(self, _pen: CanvasRenderingContext2D, _text: Str, _x: F64, _y: F64) {}
-}

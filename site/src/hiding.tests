@@ -1,8 +1,8 @@
 // While the heaps are mixed, nothing may tell which pebbles are gold. So these tests give the same
 // scores different answers, and expect to see no difference.
-import test_tabs { BrowserTab, TestColor, becomes_true, css, open_tab, wait }
+import test_tabs { BrowserTab, TestColor, becomes_true, css, wait }
 
-import ./helpers { best, enter, open_still, paste_list }
+import ./helpers { best, enter, open_list_in_motion, open_your_examples, paste_list }
 import ./measures { gate, scene, stage_of }
 
 with test_tabs
@@ -45,8 +45,7 @@ fn differences(a: [TestColor], b: [TestColor]) -> Int {
 
 test "mixed heaps look the same whichever pebbles are gold, and separated ones don't" {
   set_time_limit(120s)
-  tab = open_still()
-  tab.click("Your examples")
+  tab = open_your_examples()
   is_mixed = each(true, false)
   if is_mixed { tab.click("Mix and hide") }
   show(tab, true)
@@ -63,8 +62,7 @@ fn words(tab: BrowserTab) -> Text {
 }
 
 test "the page reads the same whichever pebbles are gold, until the heaps are separated" {
-  tab = open_still()
-  tab.click("Your examples")
+  tab = open_your_examples()
   is_mixed = each(true, false)
   if is_mixed { tab.click("Mix and hide") }
   show(tab, true)
@@ -75,8 +73,7 @@ test "the page reads the same whichever pebbles are gold, until the heaps are se
 
 test "keeping the best few reads the same whichever pebbles are gold, until they're separated" {
   set_time_limit(120s)
-  tab = open_still()
-  tab.click("Your examples")
+  tab = open_your_examples()
   is_mixed = each(true, false)
   if is_mixed { tab.click("Mix and hide") }
   [rich, poor] = [true, false].map(is_rich => {
@@ -94,10 +91,7 @@ test "keeping the best few reads the same whichever pebbles are gold, until they
 
 test "a lone piece of pyrite glitters while it's hidden, and is dull once it's told" {
   set_time_limit(120s)
-  tab = open_tab("/")
-  tab.set_frame_rate(10)
-  tab.click("Your examples")
-  paste_list(tab, "95 pyrite\n5 gold")
+  tab = open_list_in_motion("95 pyrite\n5 gold")
   is_mixed = each(true, false)
   if is_mixed { tab.click("Mix and hide") }
   wait(3s)

@@ -1,10 +1,10 @@
 // Opening a link.
-import test_tabs { BrowserTab, css, role, wait }
+import test_tabs { BrowserTab, css, role }
 
 import ./helpers {
-  add_example, bill, bold_question, cheapest, chosen_tabs, enter, heaps, names, open_still,
-  open_with_ring_and_nail, paste_list, refusal, ring_and_nail, share, share_sample, share_thin_gold,
-  story,
+  add_example, bill, bold_question, cheapest, chosen_tabs, enter, heaps, names, open_list,
+  open_still, open_with_ring_and_nail, open_your_examples, paste_list, refusal, ring_and_nail,
+  search_table, share, share_sample, share_thin_gold, story,
 }
 import ./rules/creek { Creek }
 import ./rules/score { Cutoff }
@@ -65,8 +65,7 @@ test "a link's examples can be explored but not edited, and the visitor's own ar
   expect not editors.any(it => tab.is_visible(it))
   tab.type("Make gold rarer", "6")
   expect heaps(tab) == "140 2 20 4"
-  tab.type(css(".examples input[type=search]"), "Locket")
-  wait(1s)
+  search_table(tab, "Locket")
   expect names(tab) == ["Locket"]
 
   tab.click("Your examples")
@@ -89,8 +88,7 @@ test "a link's examples can be explored but not edited, and the visitor's own ar
 
 test "Start again clears a search, which would hide some of the link's examples" {
   tab = open_still(address: share_sample())
-  tab.type(css(".examples input[type=search]"), "Locket")
-  wait(1s)
+  search_table(tab, "Locket")
   tab.click("Start again")
   expect names(tab).size == 22
 }
@@ -111,8 +109,7 @@ fn download(tab: BrowserTab) -> List<Text> {
 }
 
 test "odd names and extreme scores arrive exactly, and can be shared again" {
-  teacher = open_still(browser: "teacher")
-  teacher.click("Your examples")
+  teacher = open_your_examples(browser: "teacher")
   name = `Zoë's "A&B", #1 100% 🪙`
   add_example(teacher, "999999.999999", "Gold", name: name)
   add_example(teacher, "-1000000", "Pyrite", name: "=1+1")
@@ -145,10 +142,8 @@ test "a place on the page isn't taken for a link" {
 
 test "the longest list is shared" {
   set_time_limit(120s)
-  teacher = open_still(browser: "teacher")
-  teacher.click("Your examples")
   lines = List.filled_by(2000, i => "P{i + 1}, 0.{(i + 1).zero_pad(6)}, {Int(i % 4 == 3)}")
-  paste_list(teacher, lines.join("\n"))
+  teacher = open_list(lines.join("\n"), browser: "teacher")
   expect teacher.has_text(css(".dial"), "no room")
   enter(teacher, "Cutoff", "0.001")
   tab = open_still(address: share(teacher))

@@ -1,15 +1,15 @@
 import test_tabs { BrowserTab, css, role, wait }
 
 import ./helpers {
-  add_example, enter, heaps, open_examples, open_still, paste_list, rates, verdict,
+  add_example, cheapest, coin, enter, heaps, open_examples, open_list, open_sample, open_still,
+  open_your_examples, paste_list, rates, search_table, verdict,
 }
 import ./measures { gate }
 
 with test_tabs
 
 test "with no examples, the page says so" {
-  tab = open_still()
-  tab.click("Your examples")
+  tab = open_your_examples()
   expect heaps(tab) == "0 0 0 0" and rates(tab) == "– – –"
   expect verdict(tab) == "There’s nothing to wash yet."
   expect tab.is_visible("Add some examples to see what their mistakes cost.")
@@ -27,11 +27,11 @@ test "equal scores cross the gate together" {
 test "repeating the pyrite keeps the test's rates, and moves the cheapest cutoff" {
   tab = open_examples()
   expect rates(tab) == "100% 50% 67%"
-  expect tab.texts(css(".advice b")) == ["Cheapest: cutoff 5, for $1"]
+  expect cheapest(tab) == "Cheapest: cutoff 5, for $1"
   tab.type("Make gold rarer", "6")
   expect tab.texts(css(".dial output")) == ["each pyrite × 10, so 2 in 22"]
   expect heaps(tab) == "10 0 10 2" and rates(tab) == "100% 50% 17%"
-  expect tab.texts(css(".advice b")) == ["Cheapest: cutoff 60, for $5"]
+  expect cheapest(tab) == "Cheapest: cutoff 60, for $5"
 }
 
 test "a score that can't be read is explained, and the form keeps what was typed" {
@@ -72,8 +72,7 @@ test "examples outlast a reload, and so does an undo" {
 
 test "two tabs add to the same examples, and neither can undo the other's work" {
   first = open_examples()
-  second = open_still()
-  second.click("Your examples")
+  second = open_your_examples()
   add_example(second, "80", "Gold")
   expect heaps(first) == "1 0 1 3" and first.is_disabled("Undo")
   add_example(first, "70", "Pyrite")
@@ -84,8 +83,7 @@ test "a list that was opened before another tab's change says so before it repla
   first = open_examples()
   first.click("Paste or edit a list")
   expect first.count(role(:alert)) == 0
-  second = open_still()
-  second.click("Your examples")
+  second = open_your_examples()
   add_example(second, "80", "Gold")
   expect first.has_text(role(:alert), "Another tab has changed the examples")
   expect not first.is_visible("Wash these")
@@ -109,10 +107,9 @@ test "no change is saved over examples that this tab hasn't shown" {
     tab.type("List of examples", "70 gold")
   }
 
-  theirs = `{"examples":[{"name":"Coin","score":12.000000,"is_gold":true}]}`
-  tab.store(:local, "examples", theirs, is_heard: false)
+  tab.store(:local, "examples", coin, is_heard: false)
   tab.click(change)
-  expect tab.stored(:local, "examples") == theirs
+  expect tab.stored(:local, "examples") == coin
 
   // The person is told, sees the newer examples, and keeps what they typed.
   expect tab.has_text(css("body"), "Another tab has changed the examples")
@@ -173,16 +170,14 @@ test "the longest list is washed, and then no more can be added" {
   tab = open_examples()
   paste_list(tab, List.filled_by(2000, i => "{i + 1}, {Int(i >= 1900)}").join("\n"))
   expect heaps(tab) == "1,000 0 900 100"
-  expect tab.texts(css(".advice b")) == ["Cheapest: cutoff 1900, for $0"]
+  expect cheapest(tab) == "Cheapest: cutoff 1900, for $0"
   add_example(tab, "5", "Gold")
   expect tab.texts(role(:alert)) == ["The sluice holds 2,000 examples at most."]
 }
 
 test "the pyrite is repeated fewer times once another piece would overfill the sluice" {
   set_time_limit(120s)
-  tab = open_still()
-  tab.click("Your examples")
-  paste_list(tab, "90 gold\n" + "10 pyrite\n".repeat(19))
+  tab = open_list("90 gold\n" + "10 pyrite\n".repeat(19))
   tab.type("Make gold rarer", "11")
   expect tab.texts(css(".dial output")) == ["each pyrite × 100, so 1 in 1,901"]
   add_example(tab, "20", "Pyrite")
@@ -192,8 +187,7 @@ test "the pyrite is repeated fewer times once another piece would overfill the s
 
 test "the gold can't be made rarer without pyrite, or room for its copies, and the page says which" {
   set_time_limit(120s)
-  tab = open_still()
-  tab.click("Your examples")
+  tab = open_your_examples()
   why = css(".dial > small")
   expect tab.texts(why) == ["There’s no pyrite to repeat."]
   paste_list(tab, "90 gold")
@@ -230,23 +224,18 @@ test "the table says where each example lands, unless the heaps are mixed" {
 }
 
 fn search(tab: BrowserTab, words: Str) -> List<Text> {
-  tab.type(css(".examples input[type=search]"), words)
-  wait(1s)
+  search_table(tab, words)
   rows(tab).filter(row => row.contains(" | "))
 }
 
 test "a search for 50 doesn't find 92.5" {
-  tab = open_still()
-  tab.click("Your examples")
-  paste_list(tab, "Ring 50 gold\nCap 92.5 pyrite")
+  tab = open_list("Ring 50 gold\nCap 92.5 pyrite")
   expect search(tab, "50").map(row => row.first_bytes(4)) == ["Ring"]
 }
 
 test "a search finds just the rows that show what's typed, and scores sort as numbers" {
   set_time_limit(120s)
-  tab = open_still()
-  tab.click("Your examples")
-  paste_list(tab, "A 1000000 y\nB 9 n\nC 0.000001 y\nD -20 n\nE 1250.5 y\nF 0 n\nG -0.25 n")
+  tab = open_list("A 1000000 y\nB 9 n\nC 0.000001 y\nD -20 n\nE 1250.5 y\nF 0 n\nG -0.25 n")
   tab.click(css(".examples th button", text: "Test score"))
   all = rows(tab)
   expect all.map(row => row.first_bytes(1)).join("") == "DGFCBEA"
@@ -277,9 +266,7 @@ test "a double click or tap on Remove leaves the next example alone" {
 
 test "a double click removes one example from any row, in any order, even among twins" {
   set_time_limit(120s)
-  tab = open_still()
-  tab.click("Your examples")
-  paste_list(tab, "Cap 5 no\nCap 5 no\nRing 90 yes\nNail 20 no")
+  tab = open_list("Cap 5 no\nCap 5 no\nRing 90 yes\nNail 20 no")
 
   // Left alone, the gate would follow the middle of the scale as that shrank.
   enter(tab, "Cutoff", "10")
@@ -299,9 +286,7 @@ test "the keyboard goes on to the next row's Remove" {
 }
 
 test "the sample can be loaded, removed and brought back" {
-  tab = open_still()
-  tab.click("Your examples")
-  tab.click("Load a sample")
+  tab = open_sample()
   expect heaps(tab) == "11 1 5 5"
   tab.click("Remove all")
   expect tab.is_visible("Bring your own test")

@@ -1,7 +1,10 @@
 // These read back the words and numbers that are painted on the canvases.
-import test_tabs { css, open_tab, wait }
+import test_tabs { open_tab, wait }
 
-import ./helpers { NoLettering, enter, heaps, open_still, paste_list }
+import ./helpers {
+  NoLettering, cheapest, enter, heaps, open_list, open_list_in_motion, open_still,
+  open_your_examples, paste_list,
+}
 import ./measures { gate, gate_gap, plot_of, sluice_x }
 import ./paint/lettering { Lettering }
 
@@ -39,8 +42,7 @@ test "the flags count the mistakes, each over its own pool" {
 }
 
 test "a flag can count a single pebble, or over a thousand" {
-  tab = open_still()
-  tab.click("Your examples")
+  tab = open_your_examples()
   expect flags(painted(() => paste_list(tab, "95 pyrite\n5 gold"))) == ["1 missed", "1 false find"]
   many = "95 pyrite\n".repeat(11) + "5 gold\n5 gold"
   expect flags(painted(() => paste_list(tab, many))) == ["2 missed", "11 false finds"]
@@ -59,9 +61,7 @@ test "the gate's handle shows the cutoff, and which way each side goes" {
 }
 
 test "the sluice's scale is numbered where the pebbles stand" {
-  tab = open_still()
-  tab.click("Your examples")
-  paste_list(tab, "0.95 gold\n0.05 pyrite")
+  tab = open_list("0.95 gold\n0.05 pyrite")
   tab.click("Mix and hide")
   numbers = painted(() => enter(tab, "Cutoff", "0.3")).filter(it => it.text.to_float() is not none)
   expect numbers.map(it => it.text).join(" ") == "0 0.1 0.2 0.3 0.4 0.5 0.6 0.7 0.8 0.9 1"
@@ -81,7 +81,7 @@ test "the cost curve's axes are numbered, and the cheapest is named over its cut
     == "$0 $200 $400 $600 $800 $1,000 0 20 40 60 80 100 Cutoff Cheapest"
   expect find(words, "$200").y.is_near(plot.y(0.2), 1.0)
   expect find(words, "80").x.is_near(plot.x(0.8), 1.0)
-  expect tab.texts(css(".advice b")) == ["Cheapest: cutoff 55, for $89"]
+  expect cheapest(tab) == "Cheapest: cutoff 55, for $89"
   expect find(words, "Cheapest").x.is_near(plot.x(0.55), 1.0)
 }
 
@@ -103,10 +103,7 @@ test "the first wash lands mixed, and then separates by itself" {
 
 test "with motion, the flags and the handle follow the gate from the first frame to the last" {
   set_time_limit(120s)
-  tab = open_tab("/")
-  tab.set_frame_rate(10)
-  tab.click("Your examples")
-  paste_list(tab, "95 gold\n70 pyrite\n60 pyrite\n40 gold\n30 gold\n20 pyrite\n5 pyrite")
+  tab = open_list_in_motion("95 gold\n70 pyrite\n60 pyrite\n40 gold\n30 gold\n20 pyrite\n5 pyrite")
   wait(3s)
   words = painted(() => enter(tab, "Cutoff", "35"), time: 3s)
   expect heaps(tab) == "2 1 2 2"

@@ -2,8 +2,8 @@
 import test_tabs { css }
 
 import ./helpers {
-  bill, bold_question, chosen_tabs, enter, heaps, names, open_examples, open_still, refusal, share,
-  share_sample, share_thin_gold, story,
+  bill, bold_question, chosen_tabs, enter, heaps, names, open_examples, open_still,
+  open_your_examples, refusal, share, share_sample, share_thin_gold, story,
 }
 
 with test_tabs
@@ -59,8 +59,7 @@ test "Back puts a pasted link away, and Forward opens it again" {
 
 test "a link waits until the list's editor closes" {
   set_time_limit(120s)
-  tab = open_still()
-  tab.click("Your examples")
+  tab = open_your_examples()
   tab.click("Paste or edit a list")
   tab.type("List of examples", "Ring, 92, gold")
   tab.visit(share_thin_gold())

@@ -1,7 +1,7 @@
 // These read the scene's pixels, to check that it shows what the figures say.
-import test_tabs { BrowserTab, TestColor, open_tab, wait }
+import test_tabs { BrowserTab, TestColor, wait }
 
-import ./helpers { enter, open_still, paste_list }
+import ./helpers { enter, open_list, open_list_in_motion, open_still, paste_list }
 import ./measures { gate_gap, scene, sluice_x, stage_of }
 import ./rules/axis { Axis }
 import ./rules/samples { handful }
@@ -31,9 +31,7 @@ fn crossed(tab: BrowserTab, is_pan: Bool) -> List<Text> {
 
 test "each mineral is drawn in the pool that the gate sends it to" {
   set_time_limit(120s)
-  tab = open_still()
-  tab.click("Your examples")
-  paste_list(tab, "95 gold\n70 pyrite\n30 gold\n5 pyrite")
+  tab = open_list("95 gold\n70 pyrite\n30 gold\n5 pyrite")
   wait(100ms)
   expect crossed(tab, false) == ["pyrite", "gold"] and crossed(tab, true) == ["pyrite", "gold"]
   enter(tab, "Cutoff", "70")
@@ -46,9 +44,7 @@ test "each mineral is drawn in the pool that the gate sends it to" {
 
 test "every pebble of the plan is painted in its spot, also after the window changes its size" {
   set_time_limit(120s)
-  tab = open_still()
-  tab.click("Your examples")
-  paste_list(tab, handful.map(it => "{it.score} {Int(it.is_gold)}").join("\n"))
+  tab = open_list(handful.map(it => "{it.score} {Int(it.is_gold)}").join("\n"))
   enter(tab, "Cutoff", "50")
   for width in [1280, 700] {
     tab.resize(width, 800)
@@ -75,9 +71,7 @@ fn is_pan_flagged(tab: BrowserTab) -> Bool {
 }
 
 test "a heap is flagged only if it's a mistake, and only once the heaps are separated" {
-  tab = open_still()
-  tab.click("Your examples")
-  paste_list(tab, "95 gold\n5 pyrite")
+  tab = open_list("95 gold\n5 pyrite")
   wait(100ms)
   expect not is_pan_flagged(tab)
   paste_list(tab, "95 pyrite\n5 gold")
@@ -89,9 +83,7 @@ test "a heap is flagged only if it's a mistake, and only once the heaps are sepa
 }
 
 test "the sluice shows a pebble at its score, and hides what it is while the heaps are mixed" {
-  tab = open_still()
-  tab.click("Your examples")
-  paste_list(tab, "95 gold\n5 pyrite")
+  tab = open_list("95 gold\n5 pyrite")
   wait(100ms)
   y = stage_of(tab).lowest_pebbles_y()
   (low, high) = (sluice_x(tab, 0.05) - gate_gap, sluice_x(tab, 0.95) + gate_gap)
@@ -105,10 +97,7 @@ test "the sluice shows a pebble at its score, and hides what it is while the hea
 
 test "with motion, the pebbles end up in the same places" {
   set_time_limit(120s)
-  tab = open_tab("/")
-  tab.set_frame_rate(10)
-  tab.click("Your examples")
-  paste_list(tab, "95 gold\n70 pyrite\n5 pyrite")
+  tab = open_list_in_motion("95 gold\n70 pyrite\n5 pyrite")
   wait(300ms)
   enter(tab, "Cutoff", "70")
   wait(3s)

@@ -1,7 +1,9 @@
 // The warning that rounding has tied a nugget with a piece of pyrite.
 import test_tabs { BrowserTab, css, role, wait }
 
-import ./helpers { add_example, cheapest, enter, heaps, open_sample, open_still, paste_list }
+import ./helpers {
+  add_example, cheapest, enter, heaps, open_sample, open_your_examples, paste_list,
+}
 
 with test_tabs
 
@@ -59,8 +61,7 @@ test "the warning goes when it's dismissed, the examples change, or the page is 
     "remove" => tab.click("Remove Pebble 1")
     "remove all" => tab.click("Remove all")
     "other tab" => {
-      other = open_still()
-      other.click("Your examples")
+      other = open_your_examples()
       add_example(other, "5", "Gold")
     }
     else => {

@@ -3,7 +3,9 @@ import json
 import random
 import test_tabs { css, role }
 
-import ./helpers { add_example, enter, open_examples, open_still, paste_list, share }
+import ./helpers {
+  add_example, enter, open_examples, open_list, open_still, open_your_examples, share,
+}
 import ./rules/creek { Creek }
 import ./rules/curve { Prices }
 import ./rules/examples { Example }
@@ -117,8 +119,7 @@ test "with nothing to wash there's no link, even if the dialog was open already"
 
 test "a link gets the note about mail past 2,000 characters, and isn't made past 100,000" {
   set_time_limit(120s)
-  tab = open_still()
-  tab.click("Your examples")
+  tab = open_your_examples()
   add_example(tab, "5", "Gold")
   limit = each(2000, 100_000)
   setup = carried(share(tab))
@@ -149,9 +150,7 @@ test "2,000 names of 100 random letters get no link, and the dialog points to Do
     "{name}, {i}, pyrite"
   })
 
-  tab = open_still()
-  tab.click("Your examples")
-  paste_list(tab, lines.join("\n"))
+  tab = open_list(lines.join("\n"))
   tab.click("Share")
   expect tab.has_text(role(:alert), "Use Download") and not tab.is_visible("Copy link")
 }

@@ -1,7 +1,7 @@
 // Each experiment has to turn out as its card says.
 import test_tabs { BrowserTab, css }
 
-import ./helpers { heaps, open_examples, open_still, rates, verdict }
+import ./helpers { heap_counts, heaps, itemized_bill, open_examples, open_still, rates, verdict }
 
 with test_tabs
 
@@ -10,8 +10,6 @@ fn begin(title: Str) -> BrowserTab {
   tab.click("Set it up: {title}")
   tab
 }
-
-fn counts(tab: BrowserTab) -> List<Int> { tab.texts(css(".heap dd")).filter_map(it => it.to_int()) }
 
 test "a rich seam gives a pan that's 90% gold, whatever was on the page before" {
   tab = open_examples()
@@ -45,16 +43,16 @@ test "the lazy prospector is right about 990 pebbles" {
 
 test "when a miss is costly, the cheapest pan has all the gold and far more pyrite" {
   tab = begin("Don’t miss a nugget")
-  expect tab.texts(css(".bill")) == ["2 missed × $200 + 98 false × $1 = $498"]
+  expect itemized_bill(tab) == "2 missed × $200 + 98 false × $1 = $498"
   tab.click("Go there")
-  expect counts(tab)[1] == 0 and counts(tab)[2] > 200
+  expect heap_counts(tab)[1] == 0 and heap_counts(tab)[2] > 200
 }
 
 test "when a false find is costly, the cheapest pan is pure and lets most gold go" {
   tab = begin("Never cry gold")
-  expect tab.texts(css(".bill")) == ["20 missed × $1 + 80 false × $50 = $4,020"]
+  expect itemized_bill(tab) == "20 missed × $1 + 80 false × $50 = $4,020"
   tab.click("Go there")
-  expect counts(tab)[2] == 0 and counts(tab)[1] > 100
+  expect heap_counts(tab)[2] == 0 and heap_counts(tab)[1] > 100
 }
 
 test "the tour goes through the experiments in order, with each one's story at the top" {
