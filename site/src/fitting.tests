@@ -4,6 +4,7 @@ import test_tabs { css, role }
 import ./helpers {
   add_example, best, enter, open_sample, open_still, open_your_examples, refusal, share,
 }
+import ./measures { gate }
 
 with test_tabs
 
@@ -53,4 +54,18 @@ test "the longest word of a question, the three tabs, the dialog and the refusal
   box = tab.bounding_box(role(:dialog))
   expect box.x >= 0.0 and box.x + box.width <= F64(width) and box.y + box.height <= 640.0
   expect not tab.overflows_horizontally(role(:dialog))
+}
+
+test "the page fits a phone, and the gate stays put as the verdict changes" {
+  tab = open_still()
+  tab.resize(each(360, 768, 1200), 800)
+  top = tab.bounding_box(gate).y
+  for key in ["home", "end"] {
+    tab.press_in(gate, key)
+    expect tab.bounding_box(gate).y == top
+  }
+
+  tab.click("Your examples")
+  tab.click("Load a sample")
+  expect not tab.overflows_horizontally(css("html"))
 }

@@ -14,6 +14,15 @@ pub fn open_still(address: Str = "/", browser: Str = "tab") -> BrowserTab {
   tab
 }
 
+pub fn open_phone() -> BrowserTab {
+  tab = open_blank_tab()
+  tab.add_touch_screen()
+  tab.resize(390, 800)
+  tab.set_reduced_motion(true)
+  tab.visit("/")
+  tab
+}
+
 pub fn open_your_examples(browser: Str = "tab") -> BrowserTab {
   tab = open_still(browser: browser)
   tab.click("Your examples")
@@ -90,6 +99,25 @@ pub fn paste_list(tab: BrowserTab, text: Str) {
 pub fn search_table(tab: BrowserTab, words: Str) {
   tab.type(css(".examples input[type=search]"), words)
   wait(1s)
+}
+
+pub type Touch = tap | swipe | click
+
+pub fn use_slider(tab: BrowserTab, slider: Str, touch: Touch, x: F64) {
+  y = tab.bounding_box(slider).height / 2.0
+  match touch {
+    :tap => tab.finger_down(slider, x, y)
+    :swipe => {
+      tab.finger_down(slider, x + 30.0, y)
+      tab.finger_move(slider, x, y)
+    }
+    :click => {
+      tab.point_at(slider, x, y)
+      tab.pointer_down()
+    }
+  }
+
+  if touch == :click { tab.pointer_up() } else { tab.finger_up() }
 }
 
 // Reading it back.

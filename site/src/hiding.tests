@@ -2,7 +2,10 @@
 // scores different answers, and expect to see no difference.
 import test_tabs { BrowserTab, TestColor, becomes_true, css, wait }
 
-import ./helpers { best, enter, open_list_in_motion, open_your_examples, paste_list }
+import ./helpers {
+  best, enter, heaps, open_list_in_motion, open_still, open_your_examples, paste_list, rates,
+  verdict,
+}
 import ./measures { gate, scene, stage_of }
 
 with test_tabs
@@ -105,4 +108,25 @@ test "a lone piece of pyrite glitters while it's hidden, and is dull once it's t
   })
 
   expect has_glittered == is_mixed
+}
+
+test "mixing the heaps hides what's in them, and separating them shows it again" {
+  tab = open_still()
+  bar = css(".rate-precision .bar span")
+  expect tab.attribute(bar, "style")?.contains("32.14") == some(true)
+  tab.click("Mix and hide")
+  expect tab.attribute(bar, "style")?.contains(" 0%") == some(true)
+  expect heaps(tab) == "? ? ? ?" and rates(tab) == "? ? ?"
+  expect verdict(tab) == "140 pebbles glitter in the pan. How many are really gold?"
+  expect tab.texts(css(".sum")) == ["? + ? + ? + ? = 1,000 pebbles"]
+  expect tab.texts(css(".pool h2 b")) == ["860", "140"]
+  tab.click("Separate the heaps")
+  expect heaps(tab) == "855 5 95 45"
+}
+
+test "the bill isn't shown while the heaps are mixed" {
+  tab = open_still()
+  tab.click("Mix and hide")
+  expect tab.count(css(".bill, .advice")) == 0
+  expect tab.is_visible("Separate the heaps to see what the mistakes cost.")
 }

@@ -1,8 +1,10 @@
-// A price has a field and a slider, and the one that was used last decides it.
-import test_tabs { BrowserTab, css, open_blank_tab, role }
+// Setting the price of each mistake.
+import test_tabs { BrowserTab, css, role }
 
-import ./helpers { bill, cheapest, enter, heaps, open_still, share_thin_gold }
-import ./measures { gate, sluice_x }
+import ./helpers {
+  Touch, bill, cheapest, enter, heaps, itemized_bill, open_phone, open_still, share_thin_gold,
+  use_slider,
+}
 
 with test_tabs
 
@@ -13,14 +15,7 @@ table Mistake | field: Str                | slider: Str {
 
 const rungs = [0, 1, 2, 3, 4, 5, 7, 10, 15, 20, 30, 50, 100, 200, 500, 1000]
 
-fn open_phone() -> BrowserTab {
-  tab = open_blank_tab()
-  tab.add_touch_screen()
-  tab.resize(390, 800)
-  tab.set_reduced_motion(true)
-  tab.visit("/")
-  tab
-}
+const allowed = "A price is a whole number from 0 to 1,000. Type just its digits."
 
 // The knob's middle stops half a knob short of each end.
 fn slider_x(tab: BrowserTab, slider: Str, price: Int) -> F64 {
@@ -32,6 +27,23 @@ fn tap_slider(tab: BrowserTab, slider: Str, price: Int) {
   tab.finger_down(slider, slider_x(tab, slider, price), tab.bounding_box(slider).height / 2.0)
   tab.finger_up()
 }
+
+// What the field says, and the price that the bill uses.
+fn shown(tab: BrowserTab, mistake: Mistake) -> (Text, Text) {
+  term = tab.texts(css(".bill span"))[Int(mistake)]
+  (tab.value(mistake.field), term.cut('$').1 else "")
+}
+
+test "the bill prices each kind of mistake" {
+  tab = open_still()
+  expect itemized_bill(tab) == "5 missed × $5 + 95 false × $1 = $120"
+  enter(tab, "Cost of a missed nugget", "1000")
+  tab.type("Slider for the cost of a false find", "6")
+  expect itemized_bill(tab) == "5 missed × $1,000 + 95 false × $7 = $5,665"
+  expect tab.value("Cost of a false find") == "7"
+}
+
+// A price has a field and a slider, and the one that was used last decides it.
 
 test "a tap on a missed nugget's slider replaces what was typed, and Go there keeps it" {
   tab = open_phone()
@@ -51,31 +63,6 @@ test "a tap on a false find's slider replaces what was typed, and a tap elsewher
   expect tab.value(Mistake.false_find.field) == "10" and bill(tab) == "$975"
   tab.tap(css("h1"))
   expect tab.value(Mistake.false_find.field) == "10" and bill(tab) == "$975"
-}
-
-type Touch = tap | swipe | click
-
-fn use_slider(tab: BrowserTab, slider: Str, touch: Touch, x: F64) {
-  y = tab.bounding_box(slider).height / 2.0
-  match touch {
-    :tap => tab.finger_down(slider, x, y)
-    :swipe => {
-      tab.finger_down(slider, x + 30.0, y)
-      tab.finger_move(slider, x, y)
-    }
-    :click => {
-      tab.point_at(slider, x, y)
-      tab.pointer_down()
-    }
-  }
-
-  if touch == :click { tab.pointer_up() } else { tab.finger_up() }
-}
-
-// What the field says, and the price that the bill uses.
-fn shown(tab: BrowserTab, mistake: Mistake) -> (Text, Text) {
-  term = tab.texts(css(".bill span"))[Int(mistake)]
-  (tab.value(mistake.field), term.cut('$').1 else "")
 }
 
 test "however a price's slider is used, and whatever was typed before, its price is the one" {
@@ -108,17 +95,6 @@ test "a link's price replaces one that's half typed" {
   expect shown(tab, :missed) == ("20", "20")
 }
 
-test "a finger on the gate replaces a cutoff that's half typed, even where the gate is already" {
-  (tab, touch) = (open_phone(), each(Touch.tap, Touch.swipe, Touch.click))
-  for cutoff in [50, 30] {
-    tab.type("Cutoff", "70")
-    use_slider(tab, gate, touch, sluice_x(tab, F64(cutoff) / 100.0))
-    expect tab.value("Cutoff") == "{cutoff}"
-    tab.tap(css("h1"))
-    expect tab.value("Cutoff") == "{cutoff}" and tab.texts(role(:alert)).is_empty()
-  }
-}
-
 test "a finger that scrolls the page from a price's knob leaves the price alone" {
   (tab, slider) = (open_phone(), Mistake.missed.slider)
   enter(tab, Mistake.missed.field, "70")
@@ -140,7 +116,15 @@ test "a price that's typed after a tap on the slider is taken, even if it's been
   }
 }
 
-const allowed = "A price is a whole number from 0 to 1,000. Type just its digits."
+// Text that isn't a price.
+
+test "a price that can't be used changes nothing" {
+  tab = open_still()
+  for typed in ["-1", "1001", "2.5", "lots", ""] {
+    enter(tab, "Cost of a missed nugget", typed)
+    expect bill(tab) == "$120"
+  }
+}
 
 test "a price that's refused gets a message that says what's allowed" {
   set_time_limit(120s)

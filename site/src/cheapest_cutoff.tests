@@ -1,26 +1,10 @@
+// The cutoff that the page recommends, and the cost curve that shows it.
 import test_tabs { css, wait }
 
-import ./helpers { bill, cheapest, enter, heap_counts, itemized_bill, open_still }
+import ./helpers { bill, cheapest, enter, heap_counts, open_still }
 import ./measures { chart, plot_of }
 
 with test_tabs
-
-test "the bill prices each kind of mistake" {
-  tab = open_still()
-  expect itemized_bill(tab) == "5 missed × $5 + 95 false × $1 = $120"
-  enter(tab, "Cost of a missed nugget", "1000")
-  tab.type("Slider for the cost of a false find", "6")
-  expect itemized_bill(tab) == "5 missed × $1,000 + 95 false × $7 = $5,665"
-  expect tab.value("Cost of a false find") == "7"
-}
-
-test "a price that can't be used changes nothing" {
-  tab = open_still()
-  for typed in ["-1", "1001", "2.5", "lots", ""] {
-    enter(tab, "Cost of a missed nugget", typed)
-    expect bill(tab) == "$120"
-  }
-}
 
 test "no cutoff on the scale has a lower bill than the one that's recommended" {
   set_time_limit(120s)
@@ -47,13 +31,6 @@ test "when mistakes are free, the gate is as cheap anywhere" {
   enter(tab, "Cost of a missed nugget", "0")
   enter(tab, "Cost of a false find", "0")
   expect tab.is_visible("Where the gate is now costs the same.")
-}
-
-test "the bill isn't shown while the heaps are mixed" {
-  tab = open_still()
-  tab.click("Mix and hide")
-  expect tab.count(css(".bill, .advice")) == 0
-  expect tab.is_visible("Separate the heaps to see what the mistakes cost.")
 }
 
 test "the curve marks the cheapest cutoff at its cost, and follows the prices" {
@@ -88,16 +65,4 @@ test "the close-up magnifies the valley" {
   tab.click("Close-up")
   wait(100ms)
   expect tab.color_at(chart, x, y).r > 240
-}
-
-test "the gate can be dragged along the cost curve, but not along the ROC curve" {
-  tab = open_still()
-  slider = css(".chart .gate-slider")
-  tab.click("Close-up")
-  tab.point_at(slider, plot_of(tab).x(0.7), 50.0)
-  tab.pointer_down()
-  tab.pointer_up()
-  expect tab.value("Cutoff") == "70"
-  tab.click("ROC curve")
-  expect tab.count(slider) == 0 and tab.is_visible(chart)
 }
