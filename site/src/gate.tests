@@ -1,7 +1,9 @@
 // Moving the gate: by dragging, by the keys, and by typing a cutoff.
 import test_tabs { css, role, wait }
 
-import ./helpers { Touch, enter, heaps, open_phone, open_still, use_slider }
+import ./helpers {
+  Touch, add_example, enter, heaps, open_examples, open_phone, open_still, use_slider,
+}
 import ./measures { chart, gate, plot_of, scene, sluice_x }
 
 with test_tabs
@@ -90,4 +92,25 @@ test "a finger on the gate replaces a cutoff that's half typed, even where the g
     tab.tap(css("h1"))
     expect tab.value("Cutoff") == "{cutoff}" and tab.texts(role(:alert)).is_empty()
   }
+}
+
+test "equal scores cross the gate together" {
+  tab = open_examples()
+  enter(tab, "Cutoff", "59.9")
+  expect heaps(tab) == "1 0 1 2"
+  tab.click("Raise the cutoff")
+  expect tab.value("Cutoff") == "60" and heaps(tab) == "2 1 0 1"
+}
+
+test "each source keeps its own gate, on its own scale" {
+  tab = open_still()
+  enter(tab, "Cutoff", "70")
+  tab.click("Your examples")
+  add_example(tab, "0.25", "Pyrite")
+  add_example(tab, "0.75", "Gold")
+  expect heaps(tab) == "1 0 0 1"
+  tab.press_in(gate, "home")
+  expect tab.value("Cutoff") == "0.2" and heaps(tab) == "0 0 1 1"
+  tab.click("Generated pebbles")
+  expect tab.value("Cutoff") == "70"
 }
