@@ -140,6 +140,7 @@ pub fn cheapest(tab: BrowserTab) -> Text { tab.texts(css(".advice b")).join(" ")
 pub fn best_note(tab: BrowserTab) -> Text { tab.texts(css(".best-note p")).join(" ") }
 pub fn story(tab: BrowserTab) -> Text { tab.texts(css(".story p")).join(" ") }
 pub fn names(tab: BrowserTab) -> List<Text> { tab.texts(css(".examples tbody td:first-child")) }
+pub fn scores(tab: BrowserTab) -> List<Text> { tab.texts(css(".examples tbody td:nth-child(2)")) }
 
 // The source of the pebbles, and the curve if that's showing.
 pub fn chosen_tabs(tab: BrowserTab) -> Text {

@@ -4,7 +4,7 @@ import test_tabs { BrowserTab, css, role, wait }
 
 import ./helpers {
   add_example, cheapest, enter, heaps, names, open_examples, open_sample, open_still, paste_list,
-  share,
+  scores, share,
 }
 
 with test_tabs
@@ -59,6 +59,22 @@ test "a list with a bad line stays open to be mended, and Cancel changes nothing
     == "name,score,answer\nRing,90,gold\nChain,60,gold\nCap,60,pyrite\nNail,5,pyrite\n"
 }
 
+test "a list's faults are named one at a time, from the top, and nothing is washed meanwhile" {
+  tab = open_sample()
+  tab.click("Paste or edit a list")
+  for (list, message) in [
+    ("5, gold\n7, glod\n\"Big, 3, no\n4,1\t", "Line 2: “glod” isn’t an answer."),
+    ("5, gold\n7, gold\n\"Big, 3, no\n4,1\t", "Line 3: A double quote is the trouble."),
+    ("5, gold\n7, gold\nBig, 3, no\n4,1\t", "Line 4: “” isn’t an answer."),
+  ] {
+    tab.type(field, "")
+    tab.paste(field, list)
+    tab.click("Wash these")
+    expect tab.has_text(role(:alert), message) and not tab.is_visible(skip)
+    expect heaps(tab) == "11 1 5 5"
+  }
+}
+
 test "a file is opened into the list, unless it isn't text" {
   tab = open_examples()
   tab.add_file("photo.csv", "text/csv", [0xff, 0xd8, 0xff])
@@ -71,6 +87,29 @@ test "a file is opened into the list, unless it isn't text" {
   wait(100ms)
   tab.click("Wash these")
   expect heaps(tab) == "1 0 0 1"
+}
+
+test "a file's lines may end in a carriage return alone, and each have its own separator" {
+  tab = open_editor()
+  lines = ["Ring;9,5;yes", "Nail\t2\tno", "Old tin cap 4 n", `"Lot, 7",8,TRUE`]
+  tab.add_file("old.csv", "text/csv", "{lines.join("\r")}\r".bytes)
+  open_file(tab, "old.csv")
+  tab.click("Wash these")
+  expect names(tab) == ["Ring", "Nail", "Old tin cap", "Lot, 7"]
+  expect scores(tab) == ["9.5", "2", "4", "8"] and cheapest(tab) == "Cheapest: cutoff 4, for $0"
+}
+
+test "a file of 1,000,000 bytes is opened, and a longer one leaves the text as it was" {
+  set_time_limit(120s)
+  tab = open_editor()
+  tab.add_file("largest.csv", "text/csv", "5,gold".pad_end(1_000_000).bytes)
+  tab.add_file("too-large.csv", "text/csv", "5,gold".pad_end(1_000_001).bytes)
+  before = tab.value(field)
+  open_file(tab, "too-large.csv")
+  expect tab.has_text(role(:alert), "of up to 1 MB.") and tab.value(field) == before
+  open_file(tab, "largest.csv")
+  tab.click("Wash these")
+  expect scores(tab) == ["5"] and heaps(tab) == "0 0 0 1"
 }
 
 test "the longest list is washed, and then no more can be added" {

@@ -2,7 +2,10 @@
 import random
 import test_tabs { BrowserTab, css, open_blank_tab, wait }
 
-import ./helpers { NoLettering, enter, heaps, open_still, rates, share, share_sample }
+import ./helpers {
+  NoLettering, add_example, enter, heaps, names, open_still, rates, search_table, share,
+  share_sample,
+}
 import ./paint/lettering { Lettering }
 
 with test_tabs, Lettering = NoLettering {}
@@ -103,6 +106,29 @@ test "shared examples stay mixed after the tour, or after other pebbles are sepa
   expect heaps(tab) == "70 2 10 4"
 }
 
+test "a link's examples are the same pebbles at any rarity, whether mixed or separated" {
+  tab = open_still(address: share_sample(is_mixed: true))
+  tab.type("Make gold rarer", "6")
+  expect heaps(tab) == "? ? ? ?"
+  tab.click("Separate the heaps")
+  expect heaps(tab) == "140 2 20 4"
+  tab.type("Make gold rarer", "4")
+  expect heaps(tab) == "70 2 10 4"
+  tab.click("Start again")
+  expect heaps(tab) == "? ? ? ?"
+}
+
+test "a link's textbook scoop is mixed again after a random one is separated" {
+  tab = open_still(address: share_opening_page_mixed())
+  tab.click("Random scoop")
+  tab.click("Separate the heaps")
+  expect not has_no_answers(tab)
+  tab.click("Textbook scoop")
+  expect heaps(tab) == "? ? ? ?"
+  tab.click("Separate the heaps")
+  expect heaps(tab) == "855 5 95 45"
+}
+
 test "a link's scoop stays mixed after the visitor's own examples are separated" {
   tab = open_still(address: share_opening_page_mixed())
   tab.click("Your examples")
@@ -171,6 +197,17 @@ test "a link's examples that were kept are mixed when Undo brings them back" {
   tab.click("Separate the heaps")
   expect_no_answers_during(tab, () => tab.click("Undo"))
   expect heaps(tab) == "? ? ? ?"
+}
+
+test "the table forgets its search when a link's examples are mixed again" {
+  tab = open_still(address: share_sample(is_mixed: true))
+  tab.click("Keep as mine")
+  add_example(tab, "5", "Gold")
+  tab.click("Separate the heaps")
+  search_table(tab, "Locket")
+  expect names(tab) == ["Locket"]
+  tab.click("Undo")
+  expect heaps(tab) == "? ? ? ?" and names(tab).size == 22
 }
 
 // What a visitor has done, kept apart from the page's own account of it.

@@ -2,7 +2,8 @@
 import test_tabs { css }
 
 import ./helpers {
-  add_example, cheapest, heaps, open_examples, open_list, open_your_examples, paste_list, rates,
+  add_example, cheapest, enter, heaps, open_examples, open_list, open_your_examples, paste_list,
+  rates,
 }
 
 with test_tabs
@@ -41,4 +42,14 @@ test "the gold can't be made rarer without pyrite, or room for its copies, and t
   add_example(tab, "80", "Gold")
   expect tab.is_disabled("Make gold rarer")
   expect tab.texts(why) == ["There’s no room in the sluice for copies of the pyrite."]
+}
+
+// README.md walks a newcomer through this.
+test "a pasted list has a cheapest cutoff, which rises when its gold is made rarer" {
+  tab = open_list("Ann, 91, yes\nBo, 74, no\nCy, 68, yes\nDi, 40, no\nEd, 12, no")
+  enter(tab, "Cutoff", "50")
+  expect heaps(tab) == "2 0 1 2" and cheapest(tab) == "Cheapest: cutoff 40, for $1"
+  tab.type("Make gold rarer", "6")
+  expect tab.has_text(css(".dial output"), "each pyrite × 10,")
+  expect heaps(tab) == "20 0 10 2" and cheapest(tab) == "Cheapest: cutoff 74, for $5"
 }

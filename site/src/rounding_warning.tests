@@ -1,8 +1,8 @@
 // The warning that rounding has tied a nugget with a piece of pyrite.
-import test_tabs { BrowserTab, css, role, wait }
+import test_tabs { BrowserTab, role, wait }
 
 import ./helpers {
-  add_example, cheapest, enter, heaps, open_sample, open_your_examples, paste_list,
+  add_example, cheapest, enter, heaps, open_sample, open_your_examples, paste_list, scores,
 }
 
 with test_tabs
@@ -17,7 +17,7 @@ fn is_warned(tab: BrowserTab) -> Bool { tab.texts(role(:alert)).has(warning) }
 test "a list that rounding makes worse is washed with a warning, until it's undone" {
   tab = open_sample()
   paste_list(tab, close_call)
-  expect tab.texts(css(".examples tbody td:nth-child(2)")) == ["1", "1"]
+  expect scores(tab) == ["1", "1"]
   expect cheapest(tab).ends_with(", for $1") and is_warned(tab)
   wait(1m)
   expect is_warned(tab)
