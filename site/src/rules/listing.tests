@@ -257,7 +257,7 @@ fn pasted_row(name: Str?, typed_score: Str, answer: Str) -> Text {
 test "a pasted row with no answer is named, though its name and score look like an example" {
   expect read("id\tscore\tanswer\n101\t7\t1\n102\t0\t\n103\t3\t0") fails BadLine {
     number: 3,
-    fault: :bad_answer(""),
+    fault: :missing_answer,
     may_be_heading: false,
   }
 }
@@ -270,7 +270,7 @@ test "a row with no answer is named, whether it has a decimal comma or blank col
     "\tid\tscore\tanswer\n\t16\t3\tgold\n\t18\t1\t\n\t19\t2\tpyrite",
     "\t\tid\tscore\tanswer\n\t\t16\t3\tgold\n\t\t17\t0\t\n\t\t19\t2\tpyrite",
   )
-  expect read(list) fails BadLine { number: 3, fault: :bad_answer(""), may_be_heading: false }
+  expect read(list) fails BadLine { number: 3, fault: :missing_answer, may_be_heading: false }
 }
 
 test "a line whose tabs can't mean a missing answer is an example, and so is one with no tab" {
