@@ -1,7 +1,6 @@
 import widgets/dialog
 import widgets/toasts
 
-import ./bench
 import ./notebook
 import ./paint/lettering { CanvasLettering, Lettering }
 import ./views/address { Refusal }
@@ -48,7 +47,7 @@ view Page() {
         </section>
       </div>
     </div>
-    if not bench.entries.is_empty() { <ExamplesTable key="{bench.source.name} {bench.starts}"/> }
+    <ExamplesTable/>
     <Lessons/>
     <Explanation/>
     <ListDialog/>

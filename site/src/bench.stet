@@ -1,5 +1,6 @@
 // The experiment that's on the page: its pebbles, its gate and its prices. Every figure and picture
-// is derived from these.
+// is derived from these, and from whether the heaps are mixed, which is in mixing.stet.
+import ./mixing
 import ./notebook
 import ./rules/creek { Creek, scale }
 import ./rules/curve { Curve, Prices }
@@ -24,15 +25,6 @@ pub var lesson: Lesson? = none
 // The set-up of the link that's open, as it arrived.
 pub var linked: Setup? = none
 
-// How many times a link has been opened or started again, or has had its riddle mixed again.
-pub var starts = 0
-
-// While the heaps are mixed, the page keeps back which pebbles are gold, so that a class can guess.
-pub var is_separated = true
-
-// Whether a link's pebbles came mixed, and have yet to be separated while they're on show.
-var has_riddle = false
-
 // Each source has its own scale, and so its own gate. Each list has its own rarity too.
 var dials = Map<Source, Dials>()
 
@@ -48,14 +40,6 @@ pub live entries: List<Example> = match @source {
   :shared => @shared
 }
 
-live shows_riddle = @has_riddle and match @source {
-  :generated => @linked?.pebbles == some(:generated(@creek))
-  :examples | :shared => not @shared.is_empty() and @entries == @shared
-}
-
-// Outside the tour, a link's mixed pebbles show no answer until they've been separated.
-tested claim if @shows_riddle and @lesson is none { not @is_separated }
-
 pub live copies: Size = copies_that_fit(@entries, dials_of(@source).wanted_copies)
 
 pub live curve = match @source {
@@ -67,20 +51,19 @@ pub live cutoff = @curve.axis.clamp(dials_of(@source).gate else @curve.axis.cuto
 pub live tally = wash(@curve.pebbles, @cutoff)
 pub live cheapest = @curve.cheapest(@prices)
 
-// The link's pebbles can come back by a slider, a tab, Undo or another tab's save, or be left over
-// from the tour. This catches them all, before the page is drawn.
-task mix_riddle {
-  run while @shows_riddle and @lesson is none and @is_separated
-
-  @is_separated = false
-  @starts += 1
-}
-
 fn dials_of(which: Source) -> Dials { @dials.get(which) else Dials {} }
 
 fn curve_of_examples() -> Curve {
   pebbles = dilute(@entries, @copies)
   Curve(pebbles, axis_for(pebbles))
+}
+
+// A list is the same pebbles at any rarity, and on either tab.
+pub fn is_showing(pebbles: Pebbles) -> Bool {
+  match pebbles {
+    :generated(scooped) => @source == :generated and @creek == scooped
+    :listed(listed, _) => @source != :generated and @entries == listed
+  }
 }
 
 pub fn set_source(to: Source) {
@@ -92,11 +75,6 @@ pub fn set_creek(to: Creek) { @creek = to }
 pub fn set_prices(to: Prices) { @prices = to }
 pub fn set_form(to: Form) { @form = to }
 pub fn set_copies(to: Size) { @dials.get_or_insert(@source, Dials {}).wanted_copies = to }
-
-pub fn set_separated(is_on: Bool) {
-  @is_separated = is_on
-  if is_on and @shows_riddle { @has_riddle = false }
-}
 
 pub fn move_gate(to: Cutoff) {
   gate = @curve.axis.clamp(to)
@@ -136,7 +114,7 @@ pub fn undo() {
 pub fn set_up(chosen: Lesson) {
   @lesson = chosen
   (@source, @creek, @prices) = (Source.generated, chosen.creek(), chosen.prices())
-  @is_separated = not chosen.is_riddle()
+  mixing.start_lesson(chosen.begins_mixed())
   move_gate(chosen.cutoff)
 }
 
@@ -154,7 +132,7 @@ pub fn as_setup(question: Str) -> Setup {
     cutoff: @cutoff,
     prices: @prices,
     form: @form,
-    is_separated: @is_separated,
+    is_separated: mixing.is_separated,
   }
 }
 
@@ -162,7 +140,8 @@ pub fn as_setup(question: Str) -> Setup {
 pub fn open(setup: Setup?) {
   claim never uses notebook.save
 
-  (@linked, @has_riddle) = (setup, false)
+  @linked = setup
+  mixing.forget_link()
   if not @sources.has(@source) { @source = :generated }
   start_again()
 }
@@ -171,10 +150,9 @@ pub fn start_again() {
   claim never uses notebook.save
 
   given = @linked else return
-  @starts += 1
   leave_lesson()
-  (@prices, @form, @is_separated) = (given.prices, given.form, given.is_separated)
-  @has_riddle = not given.is_separated
+  mixing.start_link(given)
+  (@prices, @form) = (given.prices, given.form)
   match given.pebbles {
     :generated(scooped) => (@source, @creek) = (Source.generated, scooped)
     :listed(_, repeats) => {

@@ -112,7 +112,7 @@ test "with motion, the flags and the handle follow the gate from the first frame
   expect find(words, "‹  Gate 35  ›").x.is_near(sluice_x(tab, 0.35), 1.0)
 }
 
-test "the tour doesn't flash the answer as it sets a riddle" {
+test "the tour doesn't flash the answer as it asks for a guess" {
   set_time_limit(120s)
   tab = open_tab("/")
   tab.set_frame_rate(4)

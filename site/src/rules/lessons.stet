@@ -16,8 +16,8 @@ pub table Lesson | title: Str | nuggets: Nuggets | skill: Skill | missed: Price 
 pub fn Lesson.creek(self) -> Creek { Creek { nuggets: @nuggets, skill: @skill } }
 pub fn Lesson.prices(self) -> Prices { Prices { missed: @missed, false_find: @false_find } }
 
-// These begin with the heaps mixed, since they ask for a guess.
-pub fn Lesson.is_riddle(self) -> Bool { self is :thin_seam | :best_tool }
+// These ask for a guess.
+pub fn Lesson.begins_mixed(self) -> Bool { self is :thin_seam | :best_tool }
 
 pub fn Lesson.story(self) -> Str {
   match self {

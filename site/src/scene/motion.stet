@@ -74,12 +74,12 @@ fn Motion.empty_pools(edit self) {
   for edit drift in @drifts { drift.grains.clear() }
 }
 
-pub fn Motion.advance(edit self, plan: Plan, seconds: F64) {
+pub fn Motion.advance(edit self, plan: Plan, seconds: F64, is_new_round: Bool = false) {
   // Whatever was on its way before, no frame has a pebble too many or too few.
   claim @carries(plan)
 
+  @take_up(plan, is_new_round)
   @clock += seconds
-  @take_up(plan)
   @truth = (@truth + seconds * if plan.is_separated { 2.0 } else { -10.0 }).clamp(0.0, 1.0)
 
   // The gate has to arrive exactly, since the side that a pebble is drawn on depends on it.
@@ -92,9 +92,15 @@ pub fn Motion.advance(edit self, plan: Plan, seconds: F64) {
   }
 }
 
-// A new riddle is washed afresh, with the truth already hidden. Otherwise the gold would set out
-// from a pile of its own, and the flags would show the answer as they faded.
-fn Motion.take_up(edit self, plan: Plan) {
+// This alone decides when mixed heaps are washed afresh, with the truth already hidden. Otherwise
+// the gold would set out from a pile of its own, and the flags would show the answer as they faded.
+fn Motion.take_up(edit self, plan: Plan, is_new_round: Bool) {
+  // A link's new round starts the whole scene over, even with the same pebbles and gate.
+  if not plan.is_separated and is_new_round {
+    self = Motion.unwashed(plan)
+    return
+  }
+
   is_new_scoop = not plan.lineup.has_pebbles_of(@markers)
   if not plan.is_separated and (is_new_scoop or (@truth > 0.0 and plan.cutoff != @cutoff)) {
     @empty_pools()

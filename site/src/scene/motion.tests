@@ -32,6 +32,16 @@ test "mixing or resizing the same heaps moves their pebbles, and doesn't wash th
   expect motion.drifts.map(drift => drift.grains.count(grain => grain.trip < 1.0)) == [0, 0, 1, 0]
 }
 
+test "a new round starts the scene over if its heaps are mixed, and only then" {
+  plan = plan_for(50.0, each(false, true))
+  var motion = Motion.at_rest(plan_for(50.0, true))
+  motion.advance(plan_for(50.0, true), 1.0)
+  var expected = if plan.is_separated { copy motion } else { Motion.unwashed(plan) }
+  motion.advance(plan, 0.05, is_new_round: true)
+  expected.advance(plan, 0.05)
+  expect motion == expected
+}
+
 test "however it's interrupted, no pebble is lost and the scene comes to rest as planned" (
   changes: List<Change>,
 ) {

@@ -61,13 +61,13 @@ test "mixed heaps move alike too, as the gate and the pebbles change" (
   }
 }
 
-test "a riddle that follows separated heaps keeps nothing of them, from its first frame" {
+test "new mixed heaps that follow separated ones keep nothing of them, from their first frame" {
   var motion = Motion.at_rest(plan_for(handful, 50.0, true))
-  riddle = each(plan_for(handful[1..], 50.0, false), plan_for(handful, 30.0, false))
-  var fresh = Motion.unwashed(riddle)
+  mixed = each(plan_for(handful[1..], 50.0, false), plan_for(handful, 30.0, false))
+  var fresh = Motion.unwashed(mixed)
   for _ in 0..100 {
-    motion.advance(riddle, 0.016)
-    fresh.advance(riddle, 0.016)
+    motion.advance(mixed, 0.016)
+    fresh.advance(mixed, 0.016)
     expect motion.truth == 0.0 and seen(motion) == seen(fresh)
   }
 }

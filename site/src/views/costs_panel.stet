@@ -2,6 +2,7 @@
 import editing { Draft }
 
 import ../bench
+import ../mixing
 import ../rules/curve { Price, Prices, max_price }
 import ../rules/score
 import ../rules/wording { dollars }
@@ -34,7 +35,7 @@ pub view CostsPanel() {
   }
   if bench.curve.pebbles.is_empty() {
     <p class="withheld">"Add some examples to see what their mistakes cost."</p>
-  } else if not bench.is_separated {
+  } else if not mixing.is_separated {
     <p class="withheld">"Separate the heaps to see what the mistakes cost."</p>
   } else {
     <Chart/>

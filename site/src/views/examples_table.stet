@@ -5,6 +5,7 @@ import icons { Icon }
 import extra/data_table { DataTable }
 
 import ../bench
+import ../mixing
 import ../notebook
 import ../rules/listing
 import ../rules/score { Score }
@@ -48,7 +49,7 @@ fn row_at(position: Size) -> Row {
     is_mistake: false,
   }
 
-  if not bench.is_separated { return row }
+  if not mixing.is_separated { return row }
   Row {
     ..row,
     answer: if example.is_gold { "Gold" } else { "Pyrite" },
@@ -62,7 +63,12 @@ fn download() {
   Files.download(File(["\u{feff}{listing.write(bench.entries)}"], "examples.csv"))
 }
 
+// Each source and each round gets a new table, so that no earlier search hides some of its examples.
 pub view ExamplesTable() {
+  if not bench.entries.is_empty() { <Table key="{bench.source.name} {mixing.round}"/> }
+}
+
+view Table() {
   live rows = List.filled_by(bench.entries.size, position => row_at(position))
   live is_own = bench.source == :examples
   live table =

@@ -2,6 +2,7 @@
 import browser
 
 import ../bench
+import ../mixing
 import ../paint/painter { Painter }
 import ../scene/layout { Layout }
 import ../scene/lineup { Lineup }
@@ -15,7 +16,7 @@ var layout = Layout { width: 860.0, height: 430.0 }
 // The first wash lands mixed, and then separates.
 var is_first_wash = not prefers_stillness()
 
-live is_separated = bench.is_separated and not @is_first_wash
+live is_separated = mixing.is_separated and not @is_first_wash
 live lineup = Lineup(bench.curve.pebbles, bench.curve.axis, @layout)
 live plan = Plan(@lineup, bench.curve.axis, bench.cutoff, @layout, @is_separated)
 
@@ -35,7 +36,7 @@ fn animate(canvas: HTMLCanvasElement) {
   measure(canvas)
   ResizeObserver(_ => measure(canvas)).observe(canvas)
   var painter = Painter(canvas, @layout), motion = Motion.unwashed(@plan)
-  var starts_seen = bench.starts
+  var round_seen = mixing.round
   var last_frame = await Window.next_frame()
   loop {
     if not painter.suits(@layout) { painter = Painter(canvas, @layout) }
@@ -48,13 +49,10 @@ fn animate(canvas: HTMLCanvasElement) {
       painter.paint(@plan, motion)
       now = await Window.next_frame()
 
-      // A link's riddle is washed afresh even over the same pebbles, so no answer is left to fade.
-      if starts_seen != bench.starts and not @is_separated { motion = Motion.unwashed(@plan) }
-      starts_seen = bench.starts
-
       // A hidden tab gets no frames, so a long gap counts as a short one.
-      motion.advance(@plan, min(now - last_frame, 100.0) / 1000.0)
-      last_frame = now
+      seconds = min(now - last_frame, 100.0) / 1000.0
+      motion.advance(@plan, seconds, is_new_round: round_seen != mixing.round)
+      (last_frame, round_seen) = (now, mixing.round)
     }
   }
 }

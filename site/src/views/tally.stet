@@ -2,11 +2,12 @@
 import icons { Icon }
 
 import ../bench
+import ../mixing
 import ../rules/wash { Heap }
 import ../rules/wording { pebbles }
 
 fn count_of(heap: Heap) -> Text {
-  if bench.is_separated { bench.tally.of(heap).with_commas() } else { "?" }
+  if mixing.is_separated { bench.tally.of(heap).with_commas() } else { "?" }
 }
 
 pub view Heaps() {
@@ -38,10 +39,10 @@ pub view HeapSum() {
 
 pub view SeparateButton() {
   <button
-    class.primary={not bench.is_separated}
-    on.click={bench.set_separated(not bench.is_separated)}
+    class.primary={not mixing.is_separated}
+    on.click={mixing.toggle()}
   >
-    if bench.is_separated {
+    if mixing.is_separated {
       <Icon name={icons.eye_off}/>"Mix and hide"
     } else {
       <Icon name={icons.sparkles}/>"Separate the heaps"
