@@ -7,8 +7,8 @@ import ./views/address { Refusal }
 import ./views/best_few { BestField }
 import ./views/copier { ClipboardCopier, Copier }
 import ./views/costs_panel { CostsPanel }
+import ./views/cutoff_field { CutoffField }
 import ./views/examples_table { ExamplesTable }
-import ./views/gate { CutoffField }
 import ./views/lessons { Explanation, Lessons }
 import ./views/list_dialog { ListDialog }
 import ./views/masthead { Masthead }

@@ -1,4 +1,8 @@
 // Moves the gate so as to keep only the best few pebbles.
+//
+// What's typed counts only at Enter. It's dropped then, when the field is left, and when the pan's
+// count changes, since the field mustn't go on showing a number that the pan doesn't hold.
+// README.md compares this with the page's other fields.
 import browser
 
 import ../bench
@@ -32,19 +36,21 @@ action tell(news: Note?) {
 // The field shows how many are in the pan, except while something is being typed in it.
 pub view BestField() {
   var field: HTMLInputElement? = none
-  var draft: Text? = none
-  live shown: Text = @draft else bench.tally.pan().with_commas()
+  var typed: Text? = none
+  live shown: Text = @typed else bench.tally.pan().with_commas()
 
   // A finger can move the gate without taking the focus from the field.
-  task drop_draft {
+  task follow_pan {
     restart on bench.tally.pan()
 
-    @draft = none
+    drop_typing()
   }
+
+  fn drop_typing() { @typed = none }
 
   fn submit() {
     enter(@shown)
-    @draft = none
+    drop_typing()
   }
 
   <form class="best" on.submit={submit()}>
@@ -58,8 +64,8 @@ pub view BestField() {
       value={@shown}
       on.mount={@field = element}
       on.focus={if @field is some(input) { input.select() }}
-      on.input={@draft = value}
-      on.blur={@draft = none}
+      on.input={@typed = value}
+      on.blur={drop_typing()}
     />
   </form>
   <div id="best-note" class="best-note" role="status">

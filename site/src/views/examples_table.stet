@@ -63,7 +63,8 @@ fn download() {
   Files.download(File(["\u{feff}{listing.write(bench.entries)}"], "examples.csv"))
 }
 
-// Each source and each round gets a new table, so that no earlier search hides some of its examples.
+// Each source and each round gets a new table, so that no earlier search hides some of its
+// examples.
 pub view ExamplesTable() {
   if not bench.entries.is_empty() { <Table key="{bench.source.name} {mixing.round}"/> }
 }

@@ -1,15 +1,9 @@
-// The ways to move the gate: by dragging, by the keys, and by typing a cutoff.
-import icons { Icon }
-import widgets/toasts
-
+// Moves the gate by dragging, or by the keys.
 import ../bench
 import ../rules/score { Cutoff }
+import ./cutoff_field
 
 data Drag { pointer: Int, began_at: Cutoff }
-
-// Each finger that lets go of the gate renews the cutoff's field. That may still have the focus,
-// and what was typed in it would otherwise come back.
-var touches = 0
 
 // An invisible slider that lies over a drawing of the axis, which runs from `left` to `right`.
 pub view GateSlider(label: Str, left: F64, right: F64, ...div) {
@@ -32,7 +26,9 @@ pub view GateSlider(label: Str, left: F64, right: F64, ...div) {
     follow(event)
     if @drag?.pointer != some(event.id) { return }
     @drag = none
-    if event.touch { @touches += 1 }
+
+    // A finger leaves the focus in the cutoff's field, whose text would count when it was left.
+    if event.touch { cutoff_field.drop_typing() }
   }
 
   fn put_back() {
@@ -70,40 +66,4 @@ pub view GateSlider(label: Str, left: F64, right: F64, ...div) {
     on.keydown={press(event)}
     ...
   ></div>
-}
-
-pub view CutoffField() {
-  <div class="cutoff">
-    <label for="cutoff">"Cutoff"</label>
-    <button
-      class="icon"
-      aria-label="Lower the cutoff"
-      disabled={bench.curve.next_down(bench.cutoff) is none}
-      on.click={bench.lower_gate()}
-    >
-      <Icon name={icons.chevron_left}/>
-    </button>
-    <input
-      key={@touches}
-      id="cutoff"
-      autocomplete="off"
-      value={score.text(bench.cutoff)}
-      on.change={enter_cutoff(value)}
-    />
-    <button
-      class="icon"
-      aria-label="Raise the cutoff"
-      disabled={bench.curve.next_up(bench.cutoff) is none}
-      on.click={bench.raise_gate()}
-    >
-      <Icon name={icons.chevron_right}/>
-    </button>
-  </div>
-}
-
-fn enter_cutoff(typed: Str) {
-  match score.read(typed) {
-    some(cutoff) => bench.move_gate(cutoff)
-    none => toasts.show("The cutoff has to be a number, so the gate hasn’t moved.", kind: :warning)
-  }
 }

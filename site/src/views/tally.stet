@@ -38,10 +38,7 @@ pub view HeapSum() {
 }
 
 pub view SeparateButton() {
-  <button
-    class.primary={not mixing.is_separated}
-    on.click={mixing.toggle()}
-  >
+  <button class.primary={not mixing.is_separated} on.click={mixing.toggle()}>
     if mixing.is_separated {
       <Icon name={icons.eye_off}/>"Mix and hide"
     } else {
