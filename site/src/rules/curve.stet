@@ -5,17 +5,19 @@ import ./wash { Pebble, Tally, heap_of, same_sides_make_same_heaps, wash }
 
 pub const max_price = 1000
 
+// Nobody sees this message, since views/price_dials.stet shows its own. It has to stay as it is all
+// the same: links are made of this type, and changing it counts as a change to saved data.
 pub type Price = Int where 0 <= it <= max_price, "Enter a whole number from 0 to 1000."
 pub data Prices { missed: Price, false_find: Price }
-
-pub fn Prices.of_missed(self, tally: Tally) -> Int { @missed * tally.missed }
-pub fn Prices.of_false_finds(self, tally: Tally) -> Int { @false_find * tally.false_finds }
 
 pub fn Prices.total(self, tally: Tally) -> Int {
   claim result == @missed * tally.missed + @false_find * tally.false_finds
 
   @of_missed(tally) + @of_false_finds(tally)
 }
+
+fn Prices.of_missed(self, tally: Tally) -> Int { @missed * tally.missed }
+fn Prices.of_false_finds(self, tally: Tally) -> Int { @false_find * tally.false_finds }
 
 // The heaps only change when the gate reaches a score. A stop is such a place, or else the low end
 // of the axis, and its tally holds from there up to the next stop.

@@ -56,5 +56,3 @@ pub fn text(value: Cutoff) -> Text {
   while written.ends_with("0") { written.truncate(written.size - 1) }
   written.strip_suffix(".") else written
 }
-
-pub fn to_float(value: Cutoff) -> F64 { F64(value.units) / 1_000_000.0 }

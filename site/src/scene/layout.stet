@@ -16,7 +16,6 @@ pub fn Layout.bottom(self) -> F64 { @floor() + board_height }
 
 // Where a fraction of the axis is along the sluice.
 pub fn Layout.x_at(self, fraction: F64) -> F64 { mix(@width * 0.06, @width * 0.94, fraction) }
-pub fn Layout.fraction_at(self, x: F64) -> F64 { (x - @x_at(0.0)) / @track() }
 pub fn Layout.track(self) -> F64 { @x_at(1.0) - @x_at(0.0) }
 
 // The rim of the pan, or a stretch of the creek that's the same size.

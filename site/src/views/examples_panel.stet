@@ -3,13 +3,10 @@ import icons { Icon }
 
 import ../bench
 import ../notebook
-import ../rules/beach
-import ../rules/examples { Example, max_copies, most_copies, too_many }
+import ../rules/examples { Example, too_many }
 import ../rules/score { read_score }
-import ./ladder { Ladder }
+import ./dilution { Dilution }
 import ./list_dialog
-
-const copy_rungs = [1, 2, 3, 4, 5, 7, 10, 15, 20, 30, 50, max_copies]
 
 type Answer = gold | pyrite
 
@@ -81,52 +78,4 @@ view ExampleForm() {
     <button class="icon" aria-label="Add the example"><Icon name={icons.plus}/></button>
     if not @problem.is_empty() { <p class="problem" role="alert">{@problem}</p> }
   </form>
-}
-
-pub view Dilution() {
-  live rungs = copy_rungs.filter(copies => copies <= most_copies(bench.entries))
-  live rarity = "{bench.tally.gold().with_commas()} in {bench.tally.total().with_commas()}"
-  live is_stuck = @rungs.size < 2
-
-  <div class="dial">
-    <label for="copies">"Make gold rarer"</label>
-    if not bench.entries.is_empty() {
-      <output for="copies"><small>"each pyrite × {bench.copies}, so "</small>{@rarity}</output>
-    }
-    <Ladder
-      id="copies"
-      rungs={@rungs}
-      at={bench.copies}
-      spoken={@rarity}
-      disabled={@is_stuck}
-      aria-describedby={if @is_stuck { "why-stuck" }}
-      on.pick={bench.set_copies(value)}
-    />
-    if @is_stuck {
-      <small id="why-stuck">
-        if bench.entries.all(it => it.is_gold) {
-          "There’s no pyrite to repeat."
-        } else {
-          "There’s no room in the sluice for copies of the pyrite."
-        }
-      </small>
-    }
-  </div>
-}
-
-// This lies over the scene until there's something to wash.
-pub view Invitation() {
-  <div class="invitation">
-    <h2>"Bring your own test"</h2>
-    <p>
-      "Each example needs a score and a true answer. Call the thing that you’re looking for gold, and the rest pyrite."
-    </p>
-    if notebook.is_unreadable {
-      <p class="problem">"The examples that were saved in this browser couldn’t be read."</p>
-    }
-    <div class="buttons">
-      <button class="primary" on.click={bench.start_over_with(beach.finds)}>"Load a sample"</button>
-      <button on.click={list_dialog.open()}>"Paste a list"</button>
-    </div>
-  </div>
 }

@@ -8,8 +8,8 @@ import ../scene/layout { Layout }
 import ../scene/lineup { Lineup }
 import ../scene/motion { Motion }
 import ../scene/plan { Plan }
-import ./examples_panel { Invitation }
 import ./gate { GateSlider }
+import ./invitation { Invitation }
 
 var layout = Layout { width: 860.0, height: 430.0 }
 

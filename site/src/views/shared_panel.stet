@@ -4,7 +4,7 @@ import widgets/dialog
 
 import ../bench
 import ../notebook
-import ./examples_panel { Dilution }
+import ./dilution { Dilution }
 
 pub view SharedPanel() {
   fn keep() {
